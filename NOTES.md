@@ -1,0 +1,14 @@
+# Notes
+
+## Open questions about the spec
+- **May an output have a placeholder that no input has,** as in `( -- 'a )`? It may. It stands for an item that takes whichever one type later steps need, such as a null. So a misspelled placeholder in the outputs isn't refused.
+- **Must a loop body leave the same types that it found?** It must, since the loop may run any number of times, or none. So a loop of `( 'a 'b -- 'b 'a )` needs two items of one type.
+- **Is the greatest depth part of an effect?** It is. `dup drop` and `( 'a -- 'a )` take and leave the same items, but aren't equal.
+
+## Rules that must always hold
+1. Steps that are accepted really fit together, and the effect that I get describes just the stacks that they can take and leave. Steps that fit are never refused.
+2. How I group my steps makes no difference to their effect.
+3. What I call my placeholders makes no difference, and a name in one step has nothing to do with the same name in another.
+4. After a branch or a loop, the stack has the same depth and types whichever way the program went.
+5. With the inputs that are reported, the stack never runs out, and never grows past the greatest depth.
+6. A mismatch names the first step that doesn't fit, the stack position, and the two types.
