@@ -5,6 +5,8 @@
 
 pub module
 
+part notation
+
 import ./slots { Slot }
 
 // A placeholder stands for any type, but for the same one wherever its effect uses that name.

@@ -18,3 +18,5 @@ pub fn item_of(word: Word) -> Item<Kind> {
 pub fn effect_of(shape: Shape) -> Effect<Kind> {
   Effect.new(shape.inputs.map(item_of), shape.outputs.map(item_of))
 }
+
+pub fn parsed(text: Str) -> Effect<Kind> { Effect.parse(text, Kind.from_name) }

@@ -1,0 +1,62 @@
+part of stackeffects
+
+// Reads and prints effects as Forth's comments have them, such as `( 'a 'a flag -- 'a )`.
+
+const separator = "--"
+
+pub type NotationError = no_separator | second_separator | unknown_type(Text)
+
+NotationError is Shown {
+  fn text(self) -> Text {
+    match self {
+      :no_separator => "an effect needs {separator} between its inputs and its outputs"
+      :second_separator => "an effect can only have one {separator}"
+      :unknown_type(word) => "{word} isn't a type, and a placeholder is written as in 'a"
+    }
+  }
+}
+
+// Reads an effect, with or without its parentheses. A word that starts with ' is a placeholder,
+// and `type_named` looks up the others, so that a misspelled type can't pass for a placeholder.
+pub fn Effect.parse(text: Str, type_named: fn(Str) -> T?) -> Effect<T> fails NotationError {
+  words = without_parentheses(text.trim()).words().list()
+  middle = words.find(separator) else fail :no_separator
+  if words[middle + 1..].has(separator) { fail :second_separator }
+  inputs = parse_items(words[..middle], type_named)
+  outputs = parse_items(words[middle + 1..], type_named)
+  Effect.new(inputs, outputs)
+}
+
+fn without_parentheses(text: Str) -> Str { text.strip_prefix("(")?.strip_suffix(")") else text }
+
+fn parse_items<T: Owned>(words: [Str], type_named: fn(Str) -> T?) -> List<Item<T>> {
+  var items = List<Item<T>>()
+  for word in words {
+    if word.strip_prefix("'") is some(name) and not name.is_empty() {
+      items.push(:placeholder(name))
+    } else {
+      items.push(:known(type_named(word) else fail NotationError.unknown_type(word)))
+    }
+  }
+
+  items
+}
+
+Item<T: Owned + Shown> is Shown {
+  fn text(self) -> Text {
+    match self {
+      :known(kind) => "{kind}"
+      :placeholder(name) => "'{name}"
+    }
+  }
+}
+
+Effect<T: Owned + Copy + Equal + Shown> is Shown {
+  fn text(self) -> Text {
+    var text = "( "
+    for item in @inputs() { text.add("{item} ") }
+    text.add("{separator} ")
+    for item in @outputs() { text.add("{item} ") }
+    text + ")"
+  }
+}
