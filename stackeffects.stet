@@ -7,6 +7,7 @@ pub module
 
 part notation
 
+import ./depths { Depths }
 import ./slots { Slot }
 
 // A placeholder stands for any type, but for the same one wherever its effect uses that name.
@@ -17,29 +18,38 @@ pub type Effect<T: Owned + Copy + Equal> {
   // The inputs and then the outputs. Each placeholder is like its own first appearance, so there's
   // only one way to store an effect, and `==` can compare the fields.
   slots: List<Slot<T>>,
-  pub readonly input_count: Size,
-} where input_count <= slots.size
+  depths: Depths,
+} where slots.size == depths.before + depths.after
 
 Effect is Equal
 
 pub fn Effect.new(inputs: [Item<T>], outputs: [Item<T>]) -> Effect<T> {
-  Effect { slots: without_names(inputs + outputs), input_count: inputs.size }
+  Effect {
+    slots: without_names(inputs + outputs),
+    depths: Depths.of_step(inputs.size, outputs.size),
+  }
 }
 
 // The items that have to be on the stack. Placeholders are named a, b, c and so on, in the order
 // in which they first appear.
-pub fn Effect.inputs(self) -> List<Item<T>> { with_names(@slots[..@input_count]) }
+pub fn Effect.inputs(self) -> List<Item<T>> { with_names(@slots[..@input_count()]) }
 
 // The items that are left in place of the inputs. Placeholders have the names that `inputs` uses.
 pub fn Effect.outputs(self) -> List<Item<T>> {
   var items = with_names(@slots)
-  items.split_off(@input_count)
+  items.split_off(@input_count())
 }
 
-pub fn Effect.output_count(self) -> Size { @slots.size - @input_count }
+// The depth that the stack needs to have.
+pub fn Effect.input_count(self) -> Size { @depths.before }
+
+pub fn Effect.output_count(self) -> Size { @depths.after }
 
 // How much deeper the stack is afterward. It's negative if the stack is shallower.
-pub fn Effect.depth_change(self) -> Int { @output_count() - @input_count }
+pub fn Effect.depth_change(self) -> Int { @depths.change() }
+
+// The most items that are ever on a stack that starts with just the inputs.
+pub fn Effect.greatest_depth(self) -> Size { @depths.greatest }
 
 fn without_names<T: Owned + Copy>(items: [Item<T>]) -> List<Slot<T>> {
   var slots = List<Slot<T>>(), first_use = Map<Text, Size>()

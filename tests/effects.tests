@@ -9,7 +9,11 @@ test "an effect reports what it takes and leaves" {
 
   expect choose.inputs() == [:known(:flag), :placeholder("a"), :placeholder("a")]
   expect choose.outputs() == [:placeholder("a")]
-  expect choose.input_count == 3 and choose.output_count() == 1 and choose.depth_change() == -2
+  expect choose.input_count() == 3 and choose.output_count() == 1 and choose.depth_change() == -2
+}
+
+test "one step is deepest at its inputs or its outputs, whichever are more" (shape: Shape) {
+  expect effect_of(shape).greatest_depth() == max(shape.inputs.size, shape.outputs.size)
 }
 
 fn renamed(word: Word) -> Item<Kind> {

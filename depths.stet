@@ -1,0 +1,32 @@
+// The half of an effect that only counts items, and knows nothing of their types.
+
+// The depth of the stack before, after and at its deepest, if it starts with just the inputs.
+pub data Depths { before: Size, after: Size, greatest: Size }
+  where before <= greatest and after <= greatest
+
+// A single step replaces its inputs with its outputs, and needs no room in between.
+pub fn Depths.of_step(before: Size, after: Size) -> Depths {
+  Depths { before, after, greatest: max(before, after) }
+}
+
+pub fn Depths.change(self) -> Int { @after - @before }
+
+// How far the stack ever rises above where it started.
+pub fn Depths.rise(self) -> Size { @greatest - @before }
+
+pub fn Depths.then(self, next: Depths) -> Depths {
+  claim result.before == max(@before, next.before - @change())
+  claim result.change() == @change() + next.change()
+  claim result.rise() == max(@rise(), @change() + next.rise())
+
+  between = max(@after, next.before)
+  first = @on_top_of(between - @after)
+  second = next.on_top_of(between - next.before)
+  greatest = max(first.greatest, second.greatest)
+  Depths { before: first.before, after: second.after, greatest }
+}
+
+// The same work, with some more items lying untouched underneath.
+fn Depths.on_top_of(self, count: Size) -> Depths {
+  Depths { before: @before + count, after: @after + count, greatest: @greatest + count }
+}
