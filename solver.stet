@@ -6,10 +6,12 @@ import ./slots { Slot }
 pub type Cell = Size
 
 // A union-find, with a slot for each cell.
-pub type Solver<T: Owned + Copy + Equal> { slots: List<Slot<T>> = [] }
+pub type Solver<T: Owned + Copy + Equal> { slots: List<Slot<T>> }
 
 // Two rows of cells can't have the same types. The position counts down from their ends.
 pub data Clash<T: Owned> { position: Size, expected: T, found: T }
+
+pub fn Solver.new() -> Solver<T> { Solver { slots: [] } }
 
 // Adds a cell for each slot. They're related to each other as the slots are, and to nothing else.
 pub fn Solver.add(edit self, slots: [Slot<T>]) -> List<Cell> {

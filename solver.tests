@@ -1,11 +1,11 @@
 fn with_free_cells(count: Size) -> Solver<Text> {
-  var solver = Solver<Text> {}
+  var solver = Solver<Text>.new()
   _ = solver.add(List.filled_by(count, at => Slot<Text>.like(at)))
   solver
 }
 
 test "slots that are added twice get unrelated cells" {
-  var solver = Solver<Text> {}
+  var solver = Solver<Text>.new()
   expect solver.add([:like(0), :like(0)]) == [0, 1]
   expect solver.add([:like(0), :like(0)]) == [2, 3]
   expect solver.describe([3, 1, 0, 2]) == [:like(0), :like(1), :like(1), :like(0)]
@@ -21,7 +21,7 @@ test "a type reaches every cell that was joined, whether before or after" {
 }
 
 test "a clash gives the two types, and counts its position from the end" {
-  var solver = Solver<Text> {}
+  var solver = Solver<Text>.new()
   wanted = solver.add([:like(0), :like(0), :like(2)])
   stack = solver.add([:known("int"), :known("text"), :known("flag")])
   expect solver.unify(wanted, stack) fails Clash { position: 1, expected: "int", found: "text" }

@@ -5,10 +5,12 @@
 
 pub module
 
-part notation
+part combining, notation, problems
 
 import ./depths { Depths }
+import ./draft { Draft }
 import ./slots { Slot }
+import ./solver { Clash }
 
 // A placeholder stands for any type, but for the same one wherever its effect uses that name.
 pub type Item<T: Owned> = known(T) | placeholder(Text)

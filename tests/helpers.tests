@@ -1,4 +1,4 @@
-import ../stackeffects { Effect, Item }
+import ../stackeffects { Effect, Item, Step }
 
 pub type Kind = int | text | flag
 
@@ -20,3 +20,31 @@ pub fn effect_of(shape: Shape) -> Effect<Kind> {
 }
 
 pub fn parsed(text: Str) -> Effect<Kind> { Effect.parse(text, Kind.from_name) }
+
+pub fn steps_of(shapes: [Shape]) -> List<Step<Kind>> {
+  List.filled_by(shapes.size, index => effect_of(shapes[index]).named("step {index}"))
+}
+
+const dictionary: Map<Text, Text> = Map.of_pairs([
+  ("dup", "'a -- 'a 'a"),
+  ("drop", "'a --"),
+  ("swap", "'a 'b -- 'b 'a"),
+  ("over", "'a 'b -- 'a 'b 'a"),
+  ("rot", "'a 'b 'c -- 'b 'c 'a"),
+  ("equal", "'a 'a -- flag"),
+  ("add", "int int -- int"),
+  ("negate", "int -- int"),
+  ("length", "text -- int"),
+  ("show", "'a -- text"),
+  ("pad", "text int -- text"),
+  ("one", "-- int"),
+  ("hello", "-- text"),
+  ("null", "-- 'a"),
+])
+
+// Looks up each word of a program such as "dup add".
+pub fn program(words: Str) -> List<Step<Kind>> {
+  var steps = List<Step<Kind>>()
+  for word in words.words() { steps.push(parsed(dictionary[word]).named(word)) }
+  steps
+}

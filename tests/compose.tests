@@ -1,0 +1,81 @@
+import ../stackeffects { Effect, Mismatch, Step, compose }
+import ./helpers { Kind, Shape, effect_of, parsed, program, steps_of }
+
+fn composed(words: Str) -> Text { "{compose(program(words))}" }
+
+expect composed("") == "( -- )"
+expect composed("dup add") == "( int -- int )"
+expect composed("add add") == "( int int int -- int )"
+expect composed("one hello swap") == "( -- text int )"
+expect composed("swap swap") == "( 'a 'b -- 'a 'b )"
+expect composed("rot rot") == "( 'a 'b 'c -- 'c 'a 'b )"
+expect composed("over over equal") == "( 'a 'a -- 'a 'a flag )"
+
+// A type that a late step needs reaches back to the inputs, and on to their other copies.
+expect composed("over length") == "( text 'a -- text 'a int )"
+
+// Each use of a step has placeholders of its own.
+expect composed("one dup hello dup") == "( -- int int text text )"
+
+// An output that no input determines takes the type that's needed of it, but only one.
+expect composed("null dup length") == "( -- text int )"
+expect composed("null dup pad") fails Mismatch { step: "pad", position: 0, .. }
+
+test "the greatest depth counts inputs that only a later step takes" {
+  effect = compose(program("one one one add add drop add"))
+  expect effect.input_count() == 2 and effect.output_count() == 1 and effect.greatest_depth() == 5
+}
+
+test "effects that reach different depths aren't equal" {
+  effect = compose(program("dup drop"))
+  expect "{effect}" == "( 'a -- 'a )" and effect != parsed("'a -- 'a")
+}
+
+test "a mismatch names the step, the position and the two types" {
+  expect composed("one hello one add drop") fails Mismatch {
+    step: "add",
+    index: 3,
+    position: 1,
+    expected: :int,
+    found: :text,
+  }
+
+  message = composed("one length") catch e { "{e}" }
+  expect message == "length (step 1) needs text at stack position 0, but finds int"
+}
+
+test "a placeholder is expected to keep the type that it met first" {
+  expect composed("one hello equal") fails Mismatch {
+    step: "equal",
+    index: 2,
+    position: 0,
+    expected: :int,
+    found: :text,
+  }
+}
+
+test "of several mismatches, the deepest in the first step is reported" {
+  expect composed("hello hello add length") fails Mismatch { index: 2, position: 1, .. }
+}
+
+test "one step composes to itself" (shape: Shape) {
+  expect compose(steps_of([shape])) == effect_of(shape)
+}
+
+// Composes each group by itself, and then composes the results.
+fn grouped(groups: [List<Step<Kind>>]) -> Effect<Kind>? {
+  var steps = List<Step<Kind>>()
+  for group in groups {
+    steps.push(compose(group).named("group") catch _ { return none })
+  }
+
+  compose(steps) catch _ { none }
+}
+
+test "composition is associative" (first: Shape, second: Shape, third: Shape) {
+  a = steps_of([first])
+  b = steps_of([second])
+  c = steps_of([third])
+  expect grouped([a + b, c]) == grouped([a, b + c])
+  expect grouped([a + b, c]) == grouped([a + b + c])
+}
