@@ -12,12 +12,38 @@ pub fn compose<T: Owned + Copy + Equal>(steps: [Step<T>]) -> Effect<T> fails Mis
   var depths = Depths.of_step(0, 0)
   for step in steps { depths = depths.then(step.effect.depths) }
 
-  var draft = Draft<T>.new(depths.before)
+  var types = Draft<T>.unchanged(depths.before)
   for index, step in steps {
-    draft.run(step.effect.slots, step.effect.input_count()) catch clash {
-      fail mismatch(step.name, index, clash)
+    types.run(step.effect.slots, step.effect.input_count()) catch misfit {
+      fail mismatch(step.name, index, misfit)
     }
   }
 
-  Effect { slots: draft.finish(), depths }
+  Effect { slots: types.finish(), depths }
+}
+
+// Returns an effect that holds whichever one of the branches is taken. Their depths are checked
+// before their types.
+pub fn merge<T: Owned + Copy + Equal>(branches: [Step<T>]) -> Effect<T>
+    fails Mismatch<T> | Unbalanced | NoBranches {
+  first = branches.first() else fail NoBranches {}
+  var depths = first.effect.depths
+  for index, branch in branches {
+    check_balance(branch, index, expected: depths.change())
+    depths = depths.or_else(branch.effect.depths)
+  }
+
+  var types = Draft<T>.unrelated(depths.before, depths.after)
+  for index, branch in branches {
+    types.agree_with(branch.effect.slots, branch.effect.input_count()) catch misfit {
+      fail mismatch(branch.name, index, misfit)
+    }
+  }
+
+  Effect { slots: types.finish(), depths }
+}
+
+fn check_balance<T: Owned + Copy + Equal>(step: Step<T>, index: Size, expected: Int) {
+  found = step.effect.depth_change()
+  if found != expected { fail Unbalanced { step: step.name, index, expected, found } }
 }

@@ -26,6 +26,20 @@ pub fn Depths.then(self, next: Depths) -> Depths {
   Depths { before: first.before, after: second.after, greatest }
 }
 
+// The depths of a choice between two branches.
+pub fn Depths.or_else(self, other: Depths) -> Depths {
+  require @change() == other.change()
+
+  claim result.before == max(@before, other.before)
+  claim result.change() == @change()
+  claim result.rise() == max(@rise(), other.rise())
+
+  before = max(@before, other.before)
+  first = @on_top_of(before - @before)
+  second = other.on_top_of(before - other.before)
+  Depths { ..first, greatest: max(first.greatest, second.greatest) }
+}
+
 // The same work, with some more items lying untouched underneath.
 fn Depths.on_top_of(self, count: Size) -> Depths {
   Depths { before: @before + count, after: @after + count, greatest: @greatest + count }

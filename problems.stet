@@ -2,22 +2,54 @@ part of stackeffects
 
 // The ways in which steps can fail to fit together.
 
+// Either `inputs` or `outputs`.
+pub type Side = draft.Side
+
 // One place on the stack would have to have two different types.
 pub data Mismatch<T: Owned> {
-  step: Text,      // The step's name.
-  index: Size,     // Where the step is in the list that was given.
-  position: Size,  // How far the item is from the top of the stack, which is 0.
+  step: Text,  // The step's name.
+  index: Size,  // Where the step is in the list that was given.
+  side: Side,  // Whether the item is on the stack that the step finds, or the one that it leaves.
+  position: Size,  // How far the item is from the top of that stack, which is 0.
   expected: T,
   found: T,
 }
 
 Mismatch<T: Owned + Shown> is Shown {
   fn text(self) -> Text {
-    "{@step} (step {@index}) needs {@expected} at stack position {@position}, but finds {@found}"
+    step = "{@step} (step {@index})"
+    place = "at stack position {@position}"
+    match @side {
+      :inputs => "{step} needs {@expected} {place}, but finds {@found}"
+      :outputs => "{step} has to leave {@expected} {place}, but leaves {@found}"
+    }
   }
 }
 
-fn mismatch<T: Owned>(step: Str, index: Size, take clash: Clash<T>) -> Mismatch<T> {
-  Clash { position, expected, found } = take clash
-  Mismatch { step, index, position, expected, found }
+fn mismatch<T: Owned + Copy>(step: Str, index: Size, misfit: Misfit<T>) -> Mismatch<T> {
+  Misfit { side, clash } = misfit
+  Mismatch {
+    step,
+    index,
+    side,
+    position: clash.position,
+    expected: clash.expected,
+    found: clash.found,
+  }
+}
+
+// A branch changes the stack's depth by a different amount than the first branch does.
+pub data Unbalanced { step: Text, index: Size, expected: Int, found: Int }
+
+Unbalanced is Shown {
+  fn text(self) -> Text {
+    "{@step} (step {@index}) has to change the depth by {@expected}, but changes it by {@found}"
+  }
+}
+
+// A choice with no branches can't be taken, so it has no effect to report.
+pub data NoBranches {}
+
+NoBranches is Shown {
+  fn text(self) -> Text { "there are no branches to merge" }
 }

@@ -8,9 +8,8 @@ pub module
 part combining, notation, problems
 
 import ./depths { Depths }
-import ./draft { Draft }
+import ./draft { Draft, Misfit }
 import ./slots { Slot }
-import ./solver { Clash }
 
 // A placeholder stands for any type, but for the same one wherever its effect uses that name.
 pub type Item<T: Owned> = known(T) | placeholder(Text)

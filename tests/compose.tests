@@ -35,6 +35,7 @@ test "a mismatch names the step, the position and the two types" {
   expect composed("one hello one add drop") fails Mismatch {
     step: "add",
     index: 3,
+    side: :inputs,
     position: 1,
     expected: :int,
     found: :text,
@@ -48,6 +49,7 @@ test "a placeholder is expected to keep the type that it met first" {
   expect composed("one hello equal") fails Mismatch {
     step: "equal",
     index: 2,
+    side: :inputs,
     position: 0,
     expected: :int,
     found: :text,
