@@ -43,6 +43,18 @@ pub fn merge<T: Owned + Copy + Equal>(branches: [Step<T>]) -> Effect<T>
   Effect { slots: types.finish(), depths }
 }
 
+// Returns the effect of running a loop's body any number of times, including none. The body has to
+// leave the stack with the depth and the types that it found.
+pub fn repeat<T: Owned + Copy + Equal>(body: Step<T>) -> Effect<T> fails Mismatch<T> | Unbalanced {
+  check_balance(body, 0, expected: 0)
+  var types = Draft<T>.unchanged(body.effect.input_count())
+  types.agree_with(body.effect.slots, body.effect.input_count()) catch misfit {
+    fail mismatch(body.name, 0, misfit)
+  }
+
+  Effect { slots: types.finish(), depths: body.effect.depths }
+}
+
 fn check_balance<T: Owned + Copy + Equal>(step: Step<T>, index: Size, expected: Int) {
   found = step.effect.depth_change()
   if found != expected { fail Unbalanced { step: step.name, index, expected, found } }

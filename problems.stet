@@ -8,7 +8,7 @@ pub type Side = draft.Side
 // One place on the stack would have to have two different types.
 pub data Mismatch<T: Owned> {
   step: Text,  // The step's name.
-  index: Size,  // Where the step is in the list that was given.
+  index: Size,  // Where the step is in the list that was given. A loop's body is step 0.
   side: Side,  // Whether the item is on the stack that the step finds, or the one that it leaves.
   position: Size,  // How far the item is from the top of that stack, which is 0.
   expected: T,
@@ -38,7 +38,7 @@ fn mismatch<T: Owned + Copy>(step: Str, index: Size, misfit: Misfit<T>) -> Misma
   }
 }
 
-// A branch changes the stack's depth by a different amount than the first branch does.
+// A branch doesn't change the stack's depth as the first branch does, or a loop's body changes it.
 pub data Unbalanced { step: Text, index: Size, expected: Int, found: Int }
 
 Unbalanced is Shown {

@@ -1,0 +1,55 @@
+import ../stackeffects { Mismatch, Unbalanced, compose, merge, repeat }
+import ./helpers { Shape, effect_of, parsed, program }
+
+fn repeated(body: Str) -> Text { "{repeat(parsed(body).named("body"))}" }
+
+expect repeated("--") == "( -- )"
+expect repeated("'a int -- 'a int") == "( 'a int -- 'a int )"
+
+// After an unknown number of passes, any of the items could be in any of the places.
+expect repeated("'a 'b 'c -- 'b 'c 'a") == "( 'a 'a 'a -- 'a 'a 'a )"
+
+// It takes three passes for the int to reach the bottom.
+expect repeated("'a 'b 'c -- 'b 'c int") == "( int int int -- int int int )"
+
+test "a body can't change the depth" {
+  expect repeated("-- int") fails Unbalanced { step: "body", index: 0, expected: 0, found: 1 }
+  expect repeated("'a 'b --") fails Unbalanced { step: "body", index: 0, expected: 0, found: -2 }
+}
+
+test "a body can't leave a type that its next pass would refuse" {
+  expect repeated("text 'a -- int 'a") fails Mismatch {
+    step: "body",
+    index: 0,
+    side: :outputs,
+    position: 1,
+    expected: :text,
+    found: :int,
+  }
+}
+
+test "a body that would only go wrong on its third pass is refused" {
+  expect repeated("text 'a -- 'a int") fails Mismatch {
+    position: 0,
+    expected: :text,
+    found: :int,
+    ..,
+  }
+}
+
+test "a loop that runs at least once may start with another type" {
+  body = parsed("'a -- text").named("body")
+  expect repeat(body) == parsed("text -- text")
+  expect compose([body, repeat(body).named("again")]) == parsed("'a -- text")
+}
+
+test "a loop is as deep as its body" {
+  expect repeat(compose(program("dup dup add add")).named("triple")).greatest_depth() == 3
+}
+
+test "a loop is a choice between its body and doing nothing" (shape: Shape) {
+  body = effect_of(shape).named("body")
+  looped = some(repeat(body)) catch _ { none }
+  chosen = some(merge([parsed("--").named("skip"), body])) catch _ { none }
+  expect looped == chosen
+}
