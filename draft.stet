@@ -1,10 +1,12 @@
 // The types of an effect that's still being worked out, one step at a time.
 
-import ./slots { Slot }
+import ./slots { Slot, is_canonical, points_back }
 import ./solver { Cell, Clash, Solver }
 
 // `before` is the stack at the start, and `after` is the stack as the latest step left it.
 pub type Draft<T: Owned + Copy + Equal> { solver: Solver<T>, before: List<Cell>, after: List<Cell> }
+  claim every cell in @before { cell < @solver.slots.size }
+  claim every cell in @after { cell < @solver.slots.size }
 
 // Whether a clash was in the items that a step takes, or in the stack that it leaves.
 pub type Side = inputs | outputs
@@ -31,6 +33,7 @@ fn free_slots<T: Owned>(count: Size) -> List<Slot<T>> { List.filled_by(count, at
 // Takes one more step, whose slots are its inputs and then its outputs.
 pub fn Draft.run(edit self, slots: [Slot<T>], input_count: Size) fails Misfit<T> {
   require input_count <= slots.size and input_count <= @after.size
+  proved require points_back(slots)
 
   cells = @solver.add(slots)
   untouched = @after.size - input_count
@@ -46,6 +49,7 @@ pub fn Draft.run(edit self, slots: [Slot<T>], input_count: Size) fails Misfit<T>
 pub fn Draft.agree_with(edit self, slots: [Slot<T>], input_count: Size) fails Misfit<T> {
   require input_count <= slots.size and input_count <= @before.size
   require @before.size - input_count == @after.size - (slots.size - input_count)
+  proved require points_back(slots)
 
   cells = @solver.add(slots)
   untouched = @before.size - input_count
@@ -59,4 +63,8 @@ pub fn Draft.agree_with(edit self, slots: [Slot<T>], input_count: Size) fails Mi
 }
 
 // Returns the inputs and then the outputs.
-pub fn Draft.finish(take self) -> List<Slot<T>> { @solver.describe(@before + @after) }
+pub fn Draft.finish(take self) -> List<Slot<T>> {
+  claim is_canonical(result)
+
+  @solver.describe(@before + @after)
+}

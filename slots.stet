@@ -3,3 +3,34 @@
 // `like(at)` has the same type as the slot at an earlier index in its list. A slot that's like
 // itself is free to be any type.
 pub type Slot<T: Owned> = known(T) | like(Size)
+
+// The rest of this file defines terms for claims. They use a Slot as an actual type too, where
+// `like(n)` is one of the endless types that no step mentions.
+
+pub spec fn points_back<T: Owned>(slots: [Slot<T>]) -> Bool {
+  every at, slot in slots {
+    if slot is :like(other) { other <= at }
+  }
+}
+
+// Each placeholder is like its own first appearance.
+pub spec fn is_canonical<T: Owned>(slots: [Slot<T>]) -> Bool {
+  every at, slot in slots {
+    if slot is :like(first) {
+      first <= at and slots[first] is :like(again) and again == first
+    }
+  }
+}
+
+// Whether some actual types are one way to fill in the slots.
+pub spec fn fits<T: Owned + Equal>(slots: [Slot<T>], types: [Slot<T>]) -> Bool {
+  types.size == slots.size and every at, slot in slots {
+    match slot {
+      :known(_) => types[at] == slot
+      :like(other) => other < types.size and types[at] == types[other]
+    }
+  }
+}
+
+// Some actual types, of any number.
+pub spec data Row<T: Owned> { types: List<Slot<T>> }

@@ -1,20 +1,35 @@
 // Works out the types of stack items, from facts of the form "these two have the same type".
 
-import ./slots { Slot }
+part proofs/solver
+
+import ./slots { Row, Slot, fits, is_canonical, points_back }
 
 // Identifies one item in a Solver.
 pub type Cell = Size
 
 // A union-find, with a slot for each cell.
-pub type Solver<T: Owned + Copy + Equal> { slots: List<Slot<T>> }
+pub type Solver<T: Owned + Copy + Equal> { pub readonly slots: List<Slot<T>> }
+  claim points_back(@slots)
 
 // Two rows of cells can't have the same types. The position counts down from their ends.
 pub data Clash<T: Owned> { position: Size, expected: T, found: T }
 
-pub fn Solver.new() -> Solver<T> { Solver { slots: [] } }
+pub fn Solver.new() -> Solver<T> {
+  claim result.slots.size == 0
+
+  Solver { slots: [] }
+}
 
 // Adds a cell for each slot. They're related to each other as the slots are, and to nothing else.
 pub fn Solver.add(edit self, slots: [Slot<T>]) -> List<Cell> {
+  proved require points_back(slots)
+
+  claim @slots.size == old @slots.size + slots.size
+  claim result.size == slots.size and every at, cell in result { cell == old @slots.size + at }
+  claim every guess: Guess<T> {
+    guess.solves(@slots) == (guess.solves(old @slots) and fits(slots, guess.types_of(result)))
+  }
+
   start = @slots.size
   for slot in slots {
     @slots.push(match slot {
@@ -31,12 +46,35 @@ pub fn Solver.add(edit self, slots: [Slot<T>]) -> List<Cell> {
 pub fn Solver.unify(edit self, expected: [Cell], found: [Cell]) fails Clash<T> {
   require expected.size == found.size
 
+  claim @slots.size == old @slots.size
+  claim if fails clash {
+    clash.position < expected.size and clash.expected != clash.found
+  }
+
+  claim every guess: Guess<T> {
+    (succeeds and guess.solves(@slots))
+      == (guess.solves(old @slots) and guess.types_of(expected) == guess.types_of(found))
+  }
+
   for at in 0..expected.size {
+    invariant every guess: Guess<T> {
+      guess.solves(@slots)
+        == (guess.solves(old @slots)
+          and every done in 0..at { guess.type_of(expected[done]) == guess.type_of(found[done]) })
+    }
+
     @unify_pair(expected[at], found[at], position: expected.size - 1 - at)
   }
 }
 
 fn Solver.unify_pair(edit self, expected: Cell, found: Cell, position: Size) fails Clash<T> {
+  claim @slots.size == old @slots.size
+  claim if fails clash { clash.position == position and clash.expected != clash.found }
+  claim every guess: Guess<T> {
+    (succeeds and guess.solves(@slots))
+      == (guess.solves(old @slots) and guess.type_of(expected) == guess.type_of(found))
+  }
+
   left = @resolve(expected)
   right = @resolve(found)
   match (left, right) {
@@ -49,8 +87,24 @@ fn Solver.unify_pair(edit self, expected: Cell, found: Cell, position: Size) fai
 
 // Returns the cell's type, or else the free cell that it's like.
 fn Solver.resolve(edit self, cell: Cell) -> Slot<T> {
+  claim @slots.size == old @slots.size
+  claim every guess: Guess<T> { guess.solves(@slots) == guess.solves(old @slots) }
+  claim every guess: Guess<T> {
+    if guess.solves(@slots) { guess.type_of(cell) == guess.fill(result) }
+  }
+
+  claim if result is :like(free) { free < @slots.size and @slots[free] == result }
+  claim every other, slot in old @slots {
+    if slot is :like(free) and free == other { @slots[other] == slot }
+  }
+
   var at = cell
   while @slots[at] is :like(parent) and parent != at {
+    invariant every guess: Guess<T> { guess.solves(@slots) == guess.solves(old @slots) }
+    invariant every guess: Guess<T> {
+      if guess.solves(@slots) { guess.type_of(cell) == guess.type_of(at) }
+    }
+
     // Halving the path keeps a long chain from being walked again for each of its users.
     @slots[at] = @slots[parent]
     at = parent
@@ -62,13 +116,54 @@ fn Solver.resolve(edit self, cell: Cell) -> Slot<T> {
 // Returns all that's known about some cells. Each one that has no type yet is like the first of
 // them that has to share its type.
 pub fn Solver.describe(edit self, cells: [Cell]) -> List<Slot<T>> {
+  proved require every cell in cells { cell < @slots.size }
+
+  claim result.size == cells.size and is_canonical(result)
+  claim every guess: Guess<T> {
+    if guess.solves(old @slots) { fits(result, guess.types_of(cells)) }
+  }
+
+  claim every row: Row<T> {
+    if fits(result, row.types) {
+      any guess: Guess<T> {
+        guess.solves(old @slots) and guess.types_of(cells) == row.types
+      }
+    }
+  }
+
   @flatten()
   var slots = List<Slot<T>>(), first_use = Map<Cell, Size>()
   for at, cell in cells {
+    invariant slots.size == at
+    invariant every free, first in first_use {
+      first < at and @slots[cells[first]] == :like(free) and slots[first] == :like(first)
+    }
+
+    invariant every done in 0..at {
+      match @slots[cells[done]] {
+        :known(_) => slots[done] == @slots[cells[done]]
+        :like(free) =>
+          first_use.get(free) is some(first) and first <= done and slots[done] == :like(first)
+      }
+    }
+
     slots.push(match @slots[cell] {
       :known(kind) => :known(kind)
       :like(free) => :like(first_use.get_or_insert(free, at))
     })
+  }
+
+  prove describes(slots, @slots, cells)
+  prove every row: Row<T> {
+    if fits(slots, row.types) {
+      any guess: Guess<T> {
+        guess.solves(old @slots) and guess.types_of(cells) == row.types
+      }
+    }
+  } by {
+    guess = solution(@slots, cells, row.types)
+    solution_is_right(slots, @slots, cells, row.types)
+    prove guess.solves(old @slots) and guess.types_of(cells) == row.types
   }
 
   slots
@@ -76,7 +171,34 @@ pub fn Solver.describe(edit self, cells: [Cell]) -> List<Slot<T>> {
 
 // Resolves every cell. One pass is enough, since a cell is only ever like an earlier one.
 fn Solver.flatten(edit self) {
+  claim @slots.size == old @slots.size and is_canonical(@slots)
+  claim every guess: Guess<T> { guess.solves(@slots) == guess.solves(old @slots) }
+
   for cell in 0..@slots.size {
+    invariant is_canonical(@slots[..cell])
+    invariant every guess: Guess<T> { guess.solves(@slots) == guess.solves(old @slots) }
+
     if @slots[cell] is :like(parent) { @slots[cell] = @slots[parent] }
   }
+}
+
+// An actual type for every cell, in claims.
+pub spec data Guess<T: Owned + Equal> { types: List<Slot<T>> }
+
+pub spec fn Guess.type_of(self, cell: Int) -> Slot<T> { @types.get(cell) else :like(0) }
+
+pub spec fn Guess.types_of(self, cells: [Cell]) -> [Slot<T>] {
+  claim result.size == cells.size
+  claim every at, cell in cells { result[at] == @type_of(cell) }
+
+  cells.map(cell => @type_of(cell))
+}
+
+pub spec fn Guess.fill(self, slot: Slot<T>) -> Slot<T> {
+  if slot is :like(cell) { @type_of(cell) } else { slot }
+}
+
+// Whether the guess agrees with all that a solver knows.
+pub spec fn Guess.solves(self, slots: [Slot<T>]) -> Bool {
+  every cell, slot in slots { @type_of(cell) == @fill(slot) }
 }

@@ -9,7 +9,7 @@ part combining, notation, problems
 
 import ./depths { Depths }
 import ./draft { Draft, Misfit }
-import ./slots { Slot }
+import ./slots { Slot, is_canonical }
 
 // A placeholder stands for any type, but for the same one wherever its effect uses that name.
 pub type Item<T: Owned> = known(T) | placeholder(Text)
@@ -21,6 +21,7 @@ pub type Effect<T: Owned + Copy + Equal> {
   slots: List<Slot<T>>,
   depths: Depths,
 } where slots.size == depths.before + depths.after
+  claim is_canonical(@slots)
 
 Effect is Equal
 
@@ -53,8 +54,13 @@ pub fn Effect.depth_change(self) -> Int { @depths.change() }
 pub fn Effect.greatest_depth(self) -> Size { @depths.greatest }
 
 fn without_names<T: Owned + Copy>(items: [Item<T>]) -> List<Slot<T>> {
+  claim result.size == items.size and is_canonical(result)
+
   var slots = List<Slot<T>>(), first_use = Map<Text, Size>()
   for at, item in items {
+    invariant slots.size == at and is_canonical(slots)
+    invariant every _, first in first_use { first < at and slots[first] == :like(first) }
+
     slots.push(match item {
       :known(kind) => :known(kind)
       :placeholder(name) => :like(first_use.get_or_insert(name, at))

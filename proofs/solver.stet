@@ -1,0 +1,44 @@
+part of solver
+
+// Shows that `describe` leaves nothing out, by extending any types that fit its answer to a guess
+// for all the cells. `flat` is a solver's slots after `flatten`.
+
+spec fn describes<T: Owned + Equal>(answer: [Slot<T>], flat: [Slot<T>], cells: [Cell]) -> Bool {
+  answer.size == cells.size
+    and (every cell in cells { cell < flat.size })
+    and (every at, cell in cells {
+      if flat[cell] is :known(_) { answer[at] == flat[cell] } else { answer[at] is :like(_) }
+    })
+    and every i, first in cells {
+      every j, second in cells {
+        if flat[first] == flat[second] { answer[i] == answer[j] }
+      }
+    }
+}
+
+spec fn solution<T: Owned + Equal>(flat: [Slot<T>], cells: [Cell], types: [Slot<T>]) -> Guess<T> {
+  Guess { types: flat.map(slot => chosen_for(slot, flat, cells, types)) }
+}
+
+spec fn chosen_for<T: Owned + Equal>(
+  slot: Slot<T>,
+  flat: [Slot<T>],
+  cells: [Cell],
+  types: [Slot<T>],
+) -> Slot<T> {
+  if slot is :known(_) { return slot }
+  at = cells.find_where(cell => flat.get(cell) == slot) else return slot
+  types.get(at) else slot
+}
+
+proof fn solution_is_right<T: Owned + Equal>(
+  answer: [Slot<T>],
+  flat: [Slot<T>],
+  cells: [Cell],
+  types: [Slot<T>],
+) {
+  require is_canonical(flat), describes(answer, flat, cells), fits(answer, types)
+
+  claim solution(flat, cells, types).solves(flat)
+  claim solution(flat, cells, types).types_of(cells) == types
+}
