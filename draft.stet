@@ -1,7 +1,9 @@
 // The types of an effect that's still being worked out, one step at a time.
 
-import ./slots { Slot, is_canonical, points_back }
-import ./solver { Cell, Clash, Solver }
+part proofs/draft
+
+import ./slots { Row, Slot, can_turn, differ_only_on_top, fits, is_canonical, points_back }
+import ./solver { Cell, Clash, Guess, Solver }
 
 // `before` is the stack at the start, and `after` is the stack as the latest step left it.
 pub type Draft<T: Owned + Copy + Equal> { solver: Solver<T>, before: List<Cell>, after: List<Cell> }
@@ -16,16 +18,44 @@ pub data Misfit<T: Owned> { side: Side, clash: Clash<T> }
 // Starts with items of any types, and leaves them as they are. They have to be enough for all the
 // steps that will follow.
 pub fn Draft.unchanged(depth: Size) -> Draft<T> {
+  claim result.depth_before() == depth and result.depth_after() == depth
+  claim every before: Row<T>, after: Row<T> {
+    result.allows(before, after) == (before.types.size >= depth and before == after)
+  }
+
   var solver = Solver<T>.new()
   cells = solver.add(free_slots<T>(depth))
-  Draft { solver, before: cells, after: cells }
+  draft = Draft { solver, before: cells, after: cells }
+  prove every before: Row<T> {
+    if before.types.size >= depth { draft.allows(before, before) }
+  } by {
+    guess = Guess { types: before.types[before.types.size - depth..] }
+    prove guess.types_of(draft.before) == guess.types
+    prove draft.shows(guess, before, before)
+  }
+
+  draft
 }
 
 // Starts with items of any types, and ends with any others.
 pub fn Draft.unrelated(depth_before: Size, depth_after: Size) -> Draft<T> {
+  claim result.depth_before() == depth_before and result.depth_after() == depth_after
+  claim every before: Row<T>, after: Row<T> {
+    result.allows(before, after) == differ_only_on_top(before, depth_before, after, depth_after)
+  }
+
   var solver = Solver<T>.new()
   cells = solver.add(free_slots<T>(depth_before + depth_after))
-  Draft { solver, before: cells[..depth_before], after: cells[depth_before..] }
+  draft = Draft { solver, before: cells[..depth_before], after: cells[depth_before..] }
+  prove every before: Row<T>, after: Row<T> {
+    if differ_only_on_top(before, depth_before, after, depth_after) { draft.allows(before, after) }
+  } by {
+    guess = Guess { types: before.top(depth_before) + after.top(depth_after) }
+    prove guess.types_of(cells) == guess.types
+    prove draft.shows(guess, before, after)
+  }
+
+  draft
 }
 
 fn free_slots<T: Owned>(count: Size) -> List<Slot<T>> { List.filled_by(count, at => :like(at)) }
@@ -35,7 +65,25 @@ pub fn Draft.run(edit self, slots: [Slot<T>], input_count: Size) fails Misfit<T>
   require input_count <= slots.size and input_count <= @after.size
   proved require points_back(slots)
 
+  claim @depth_before() == (old self).depth_before()
+  claim if succeeds {
+    @depth_after() == (old self).depth_after() + slots.size - 2 * input_count
+  }
+
+  claim if fails misfit {
+    misfit.side is :inputs
+      and misfit.clash.position < input_count
+      and misfit.clash.expected != misfit.clash.found
+  }
+
+  claim every before: Row<T>, after: Row<T> {
+    (succeeds and @allows(before, after)) == any between: Row<T> {
+      (old self).allows(before, between) and can_turn(slots, input_count, between, after)
+    }
+  }
+
   cells = @solver.add(slots)
+  proof run_is_exact(old self, slots, input_count, cells)
   untouched = @after.size - input_count
   @solver.unify(cells[..input_count], @after[untouched..]) catch clash {
     fail Misfit { side: :inputs, clash }
@@ -51,7 +99,15 @@ pub fn Draft.agree_with(edit self, slots: [Slot<T>], input_count: Size) fails Mi
   require @before.size - input_count == @after.size - (slots.size - input_count)
   proved require points_back(slots)
 
+  claim @depth_before() == (old self).depth_before() and @depth_after() == (old self).depth_after()
+  claim if fails misfit { misfit.clash.expected != misfit.clash.found }
+  claim every before: Row<T>, after: Row<T> {
+    (succeeds and @allows(before, after))
+      == ((old self).allows(before, after) and can_turn(slots, input_count, before, after))
+  }
+
   cells = @solver.add(slots)
+  proof agreement_is_exact(old self, slots, input_count, cells)
   untouched = @before.size - input_count
   @solver.unify(cells[..input_count], @before[untouched..]) catch clash {
     fail Misfit { side: :inputs, clash }
@@ -64,7 +120,36 @@ pub fn Draft.agree_with(edit self, slots: [Slot<T>], input_count: Size) fails Mi
 
 // Returns the inputs and then the outputs.
 pub fn Draft.finish(take self) -> List<Slot<T>> {
-  claim is_canonical(result)
+  claim is_canonical(result) and result.size == @depth_before() + @depth_after()
+  claim every before: Row<T>, after: Row<T> {
+    can_turn(result, @depth_before(), before, after) == @allows(before, after)
+  }
 
   @solver.describe(@before + @after)
+}
+
+pub spec fn Draft.depth_before(self) -> Int { @before.size }
+
+pub spec fn Draft.depth_after(self) -> Int { @after.size }
+
+// Whether the steps so far can turn one whole stack into another.
+pub spec fn Draft.allows(self, before: Row<T>, after: Row<T>) -> Bool {
+  any guess: Guess<T> { @shows(guess, before, after) }
+}
+
+spec fn Draft.shows(self, guess: Guess<T>, before: Row<T>, after: Row<T>) -> Bool {
+  guess.solves(@solver.slots)
+    and replaces(before, guess.types_of(@before), after, guess.types_of(@after))
+}
+
+// Whether two stacks have the given tops, and are the same underneath.
+spec fn replaces<T: Owned + Equal>(
+  before: Row<T>,
+  taken: [Slot<T>],
+  after: Row<T>,
+  left: [Slot<T>],
+) -> Bool {
+  differ_only_on_top(before, taken.size, after, left.size)
+    and before.top(taken.size) == taken
+    and after.top(left.size) == left
 }

@@ -34,3 +34,36 @@ pub spec fn fits<T: Owned + Equal>(slots: [Slot<T>], types: [Slot<T>]) -> Bool {
 
 // Some actual types, of any number.
 pub spec data Row<T: Owned> { types: List<Slot<T>> }
+
+pub spec fn Row.top(self, count: Int) -> [Slot<T>] {
+  require 0 <= count <= @types.size
+
+  @types[@types.size - count..]
+}
+
+pub spec fn differ_only_on_top<T: Owned + Equal>(
+  before: Row<T>,
+  taken: Int,
+  after: Row<T>,
+  left: Int,
+) -> Bool {
+  untouched = before.types.size - taken
+  taken >= 0
+    and left >= 0
+    and untouched >= 0
+    and after.types.size == untouched + left
+    and before.types[..untouched] == after.types[..untouched]
+}
+
+// Whether a step can turn one whole stack into another. Its slots are its inputs and then its
+// outputs.
+pub spec fn can_turn<T: Owned + Equal>(
+  slots: [Slot<T>],
+  input_count: Int,
+  before: Row<T>,
+  after: Row<T>,
+) -> Bool {
+  output_count = slots.size - input_count
+  differ_only_on_top(before, input_count, after, output_count)
+    and fits(slots, before.top(input_count) + after.top(output_count))
+}
