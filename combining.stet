@@ -9,16 +9,56 @@ pub fn Effect.named(take self, name: Str) -> Step<T> { Step { name, effect: self
 
 // Returns the effect of taking the steps in order, or fails at the first one that doesn't fit.
 pub fn compose<T: Owned + Copy + Equal>(steps: [Step<T>]) -> Effect<T> fails Mismatch<T> {
+  // The result allows all that the steps can do and nothing else, and only steps that can't run
+  // fail.
+  claim every before: Row<T>, after: Row<T> {
+    (succeeds and result.allows(before, after)) == can_run(steps, before, after)
+  }
+
+  claim if succeeds {
+    result.input_count() == depth_needed(steps)
+      and result.depth_change() == total_change(steps)
+      and result.greatest_depth() == depth_needed(steps) + greatest_rise(steps)
+  }
+
+  // The stack never runs out, and never outgrows what's reported.
+  claim if succeeds {
+    every at, step in steps {
+      step.effect.input_count() <= result.input_count() + total_change(steps[..at])
+        and result.input_count() + total_change(steps[..=at]) <= result.greatest_depth()
+    }
+  }
+
   var depths = Depths.of_step(0, 0)
-  for step in steps { depths = depths.then(step.effect.depths) }
+  for at, step in steps {
+    invariant depths.before == depth_needed(steps[..at])
+      and depths.change() == total_change(steps[..at])
+      and depths.rise() == greatest_rise(steps[..at])
+
+    depths = depths.then(step.effect.depths)
+  }
 
   var types = Draft<T>.unchanged(depths.before)
+  proof short_runs(steps[..0])
   for index, step in steps {
+    invariant types.depth_before() == depths.before
+    invariant types.depth_after() == depths.before + total_change(steps[..index])
+    invariant every before: Row<T>, after: Row<T> {
+      types.allows(before, after)
+        == (before.types.size >= depths.before and can_run(steps[..index], before, after))
+    }
+
+    proof {
+      run_continues(steps, index)
+      runs_begin_well(steps, index + 1)
+    }
+
     types.run(step.effect.slots, step.effect.input_count()) catch misfit {
       fail mismatch(step.name, index, misfit)
     }
   }
 
+  proof run_has_depths(steps)
   Effect { slots: types.finish(), depths }
 }
 

@@ -5,11 +5,11 @@
 
 pub module
 
-part combining, notation, problems
+part combining, meaning, notation, problems, proofs/runs
 
 import ./depths { Depths }
 import ./draft { Draft, Misfit }
-import ./slots { Slot, is_canonical }
+import ./slots { Row, Slot, can_turn, is_canonical }
 
 // A placeholder stands for any type, but for the same one wherever its effect uses that name.
 pub type Item<T: Owned> = known(T) | placeholder(Text)

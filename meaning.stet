@@ -1,0 +1,53 @@
+part of stackeffects
+
+// What the claims mean by an effect, and by running steps. None of this is compiled.
+
+// Whether the effect can turn one whole stack of actual types into another.
+spec fn Effect.allows(self, before: Row<T>, after: Row<T>) -> Bool {
+  can_turn(@slots, @depths.before, before, after)
+}
+
+// The stack before each step, and then the stack at the end.
+spec data Trace<T: Owned + Copy + Equal> { stacks: List<Row<T>> }
+
+spec fn Trace.follows(self, steps: [Step<T>], before: Row<T>, after: Row<T>) -> Bool {
+  @stacks.size == steps.size + 1
+    and @stacks[0] == before
+    and @stacks[steps.size] == after
+    and every at, step in steps { step.effect.allows(@stacks[at], @stacks[at + 1]) }
+}
+
+// Whether each step can be given the stack that the one before it left.
+spec fn can_run<T: Owned + Copy + Equal>(steps: [Step<T>], before: Row<T>, after: Row<T>) -> Bool {
+  opaque
+
+  any trace: Trace<T> { trace.follows(steps, before, after) }
+}
+
+spec fn total_change<T: Owned + Copy + Equal>(steps: [Step<T>]) -> Int {
+  steps.sum(step => step.effect.depth_change())
+}
+
+// The fewest items that a stack can start with, and never run out.
+spec fn depth_needed<T: Owned + Copy + Equal>(steps: [Step<T>]) -> Int {
+  claim result >= 0
+  claim every at, step in steps {
+    result + total_change(steps[..at]) >= step.effect.input_count()
+  }
+
+  last = steps.last() else return 0
+  earlier = steps[..steps.size - 1]
+  max(depth_needed(earlier), last.effect.input_count() - total_change(earlier))
+}
+
+// How far the stack ever rises above where it started.
+spec fn greatest_rise<T: Owned + Copy + Equal>(steps: [Step<T>]) -> Int {
+  claim result >= 0
+  claim every at, step in steps {
+    total_change(steps[..at]) + step.effect.depths.rise() <= result
+  }
+
+  last = steps.last() else return 0
+  earlier = steps[..steps.size - 1]
+  max(greatest_rise(earlier), total_change(earlier) + last.effect.depths.rise())
+}
