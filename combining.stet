@@ -66,15 +66,54 @@ pub fn compose<T: Owned + Copy + Equal>(steps: [Step<T>]) -> Effect<T> fails Mis
 // before their types.
 pub fn merge<T: Owned + Copy + Equal>(branches: [Step<T>]) -> Effect<T>
     fails Mismatch<T> | Unbalanced | NoBranches {
+  // The result allows just what every branch does, and it only fails if they agree on nothing.
+  claim every before: Row<T>, after: Row<T> {
+    (succeeds and result.allows(before, after))
+      == (branches.size > 0 and every branch in branches { branch.effect.allows(before, after) })
+  }
+
+  claim (fails NoBranches) == (branches.size == 0)
+  claim (fails Unbalanced) == any branch in branches {
+    branch.effect.depth_change() != branches[0].effect.depth_change()
+  }
+
+  // It has enough inputs and enough room for each branch, and no more than some branch needs.
+  claim if succeeds {
+    (every branch in branches {
+      branch.effect.depth_change() == result.depth_change()
+        and branch.effect.input_count() <= result.input_count()
+        and branch.effect.depths.rise() <= result.depths.rise()
+    })
+      and (any branch in branches { branch.effect.input_count() == result.input_count() })
+      and any branch in branches { branch.effect.depths.rise() == result.depths.rise() }
+  }
+
   first = branches.first() else fail NoBranches {}
   var depths = first.effect.depths
   for index, branch in branches {
+    invariant depths.change() == first.effect.depth_change()
+    invariant every done in branches[..index] {
+      done.effect.depth_change() == depths.change()
+        and done.effect.input_count() <= depths.before
+        and done.effect.depths.rise() <= depths.rise()
+    }
+
+    invariant any one in branches { one.effect.input_count() == depths.before }
+    invariant any one in branches { one.effect.depths.rise() == depths.rise() }
+
     check_balance(branch, index, expected: depths.change())
     depths = depths.or_else(branch.effect.depths)
   }
 
   var types = Draft<T>.unrelated(depths.before, depths.after)
   for index, branch in branches {
+    invariant types.depth_before() == depths.before and types.depth_after() == depths.after
+    invariant every before: Row<T>, after: Row<T> {
+      types.allows(before, after)
+        == (differ_only_on_top(before, depths.before, after, depths.after)
+          and every done in branches[..index] { done.effect.allows(before, after) })
+    }
+
     types.agree_with(branch.effect.slots, branch.effect.input_count()) catch misfit {
       fail mismatch(branch.name, index, misfit)
     }
@@ -86,6 +125,15 @@ pub fn merge<T: Owned + Copy + Equal>(branches: [Step<T>]) -> Effect<T>
 // Returns the effect of running a loop's body any number of times, including none. The body has to
 // leave the stack with the depth and the types that it found.
 pub fn repeat<T: Owned + Copy + Equal>(body: Step<T>) -> Effect<T> fails Mismatch<T> | Unbalanced {
+  // The result allows just the stacks that the body can leave as it found them.
+  claim every before: Row<T>, after: Row<T> {
+    (succeeds and result.allows(before, after))
+      == (before == after and body.effect.allows(before, after))
+  }
+
+  claim (fails Unbalanced) == (body.effect.depth_change() != 0)
+  claim if succeeds { result.depths == body.effect.depths }
+
   check_balance(body, 0, expected: 0)
   var types = Draft<T>.unchanged(body.effect.input_count())
   types.agree_with(body.effect.slots, body.effect.input_count()) catch misfit {
