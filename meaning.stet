@@ -30,7 +30,7 @@ spec fn total_change<T: Owned + Copy + Equal>(steps: [Step<T>]) -> Int {
 
 // The fewest items that a stack can start with, and never run out.
 spec fn depth_needed<T: Owned + Copy + Equal>(steps: [Step<T>]) -> Int {
-  claim result >= 0
+  claim result >= 0 and result + total_change(steps) >= 0
   claim every at, step in steps {
     result + total_change(steps[..at]) >= step.effect.input_count()
   }
@@ -42,7 +42,7 @@ spec fn depth_needed<T: Owned + Copy + Equal>(steps: [Step<T>]) -> Int {
 
 // How far the stack ever rises above where it started.
 spec fn greatest_rise<T: Owned + Copy + Equal>(steps: [Step<T>]) -> Int {
-  claim result >= 0
+  claim result >= 0 and result >= total_change(steps)
   claim every at, step in steps {
     total_change(steps[..at]) + step.effect.depths.rise() <= result
   }

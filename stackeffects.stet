@@ -5,11 +5,11 @@
 
 pub module
 
-part combining, meaning, notation, problems, proofs/runs
+part combining, laws, meaning, notation, problems, proofs/grouping, proofs/runs
 
 import ./depths { Depths }
 import ./draft { Draft, Misfit }
-import ./slots { Row, Slot, can_turn, differ_only_on_top, is_canonical }
+import ./slots { Row, Slot, can_turn, differ_only_on_top, fits, is_canonical }
 
 // A placeholder stands for any type, but for the same one wherever its effect uses that name.
 pub type Item<T: Owned> = known(T) | placeholder(Text)

@@ -1,0 +1,42 @@
+part of stackeffects
+
+// Laws that compare several calls. They're only here for their proofs.
+
+fn outcome<T: Owned + Copy + Equal>(steps: [Step<T>]) -> Effect<T>? {
+  compose(steps) catch _ { none }
+}
+
+// Composition is associative: any stretch of steps can be replaced with its own composition.
+pub proof fn grouping_is_ignored<T: Owned + Copy + Equal>(
+  steps: [Step<T>],
+  from: Size,
+  to: Size,
+  group: Step<T>,
+  grouped: [Step<T>],
+) {
+  require from <= to <= steps.size
+  require compose(steps[from..to]) returns effect and effect == group.effect
+  require grouped == steps[..from] + [group] + steps[to..]
+
+  claim if outcome(grouped) returns first and outcome(steps) returns second { first == second }
+
+  grouping_keeps_runs(steps, from, to, group, grouped)
+  grouping_keeps_depths(steps, from, to, group, grouped)
+  if compose(grouped) returns first { allows_itself(first) }
+  if compose(steps) returns second { allows_itself(second) }
+  if compose(grouped) returns first and compose(steps) returns second {
+    same_meaning_is_equal(first, second)
+  }
+}
+
+// If a stretch of steps is refused, so is any program that has it.
+pub proof fn refusal_spreads<T: Owned + Copy + Equal>(steps: [Step<T>], from: Size, to: Size) {
+  require from <= to <= steps.size
+
+  claim if outcome(steps[from..to]) returns none and outcome(steps) returns whole { whole is none }
+
+  if compose(steps) returns effect {
+    allows_itself(effect)
+    run_splits_in_three(steps, from, to, effect.own_inputs(), effect.own_outputs())
+  }
+}

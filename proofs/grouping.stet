@@ -1,0 +1,118 @@
+part of stackeffects
+
+// Lemmas for associativity. Grouping changes neither what steps can do nor their depths, and those
+// two decide how an effect is stored.
+
+// An effect's own slots serve as its most general example, with a different type for each
+// placeholder.
+spec fn Effect.own_inputs(self) -> Row<T> { Row { types: @slots[..@depths.before] } }
+
+spec fn Effect.own_outputs(self) -> Row<T> { Row { types: @slots[@depths.before..] } }
+
+proof fn allows_itself<T: Owned + Copy + Equal>(effect: Effect<T>) {
+  claim effect.allows(effect.own_inputs(), effect.own_outputs())
+
+  prove effect.own_inputs().top(effect.depths.before)
+      + effect.own_outputs().top(effect.depths.after)
+    == effect.slots
+}
+
+proof fn same_meaning_is_equal<T: Owned + Copy + Equal>(first: Effect<T>, second: Effect<T>) {
+  require first.depths == second.depths
+  require first.allows(second.own_inputs(), second.own_outputs())
+  require second.allows(first.own_inputs(), first.own_outputs())
+
+  claim first == second
+
+  prove first.own_inputs().top(first.depths.before) + first.own_outputs().top(first.depths.after)
+    == first.slots
+  prove second.own_inputs().top(first.depths.before) + second.own_outputs().top(first.depths.after)
+    == second.slots
+  prove fits(first.slots, second.slots) and fits(second.slots, first.slots)
+  prove every at, slot in first.slots { slot == second.slots[at] }
+}
+
+proof fn run_splits_in_three<T: Owned + Copy + Equal>(
+  steps: [Step<T>],
+  from: Int,
+  to: Int,
+  before: Row<T>,
+  after: Row<T>,
+) {
+  require 0 <= from <= to <= steps.size
+
+  claim can_run(steps, before, after) == any early: Row<T>, late: Row<T> {
+    can_run(steps[..from], before, early)
+      and can_run(steps[from..to], early, late)
+      and can_run(steps[to..], late, after)
+  }
+
+  run_splits(steps, to, before, after)
+  prove steps[..to][..from] == steps[..from] and steps[..to][from..] == steps[from..to]
+  prove every late: Row<T> {
+    can_run(steps[..to], before, late) == any early: Row<T> {
+      can_run(steps[..from], before, early) and can_run(steps[from..to], early, late)
+    }
+  } by {
+    run_splits(steps[..to], from, before, late)
+  }
+}
+
+proof fn grouping_keeps_runs<T: Owned + Copy + Equal>(
+  steps: [Step<T>],
+  from: Int,
+  to: Int,
+  group: Step<T>,
+  grouped: [Step<T>],
+) {
+  require 0 <= from <= to <= steps.size, grouped == steps[..from] + [group] + steps[to..]
+  require every before: Row<T>, after: Row<T> {
+    group.effect.allows(before, after) == can_run(steps[from..to], before, after)
+  }
+
+  claim every before: Row<T>, after: Row<T> {
+    can_run(grouped, before, after) == can_run(steps, before, after)
+  } by {
+    prove grouped[..from] == steps[..from] and grouped[from + 1..] == steps[to..]
+    short_runs(grouped[from..from + 1])
+    run_splits_in_three(steps, from, to, before, after)
+    run_splits_in_three(grouped, from, from + 1, before, after)
+  }
+}
+
+proof fn depths_join<T: Owned + Copy + Equal>(first: [Step<T>], second: [Step<T>]) {
+  claim total_change(first + second) == total_change(first) + total_change(second)
+  claim depth_needed(first + second)
+    == max(depth_needed(first), depth_needed(second) - total_change(first))
+  claim greatest_rise(first + second)
+    == max(greatest_rise(first), total_change(first) + greatest_rise(second))
+
+  if second.size > 0 {
+    prove (first + second)[..first.size + second.size - 1] == first + second[..second.size - 1]
+    depths_join(first, second[..second.size - 1])
+  }
+}
+
+proof fn grouping_keeps_depths<T: Owned + Copy + Equal>(
+  steps: [Step<T>],
+  from: Int,
+  to: Int,
+  group: Step<T>,
+  grouped: [Step<T>],
+) {
+  require 0 <= from <= to <= steps.size, grouped == steps[..from] + [group] + steps[to..]
+  require group.effect.depth_change() == total_change(steps[from..to])
+  require group.effect.input_count() == depth_needed(steps[from..to])
+  require group.effect.depths.rise() == greatest_rise(steps[from..to])
+
+  claim total_change(grouped) == total_change(steps)
+  claim depth_needed(grouped) == depth_needed(steps)
+  claim greatest_rise(grouped) == greatest_rise(steps)
+
+  prove steps == steps[..from] + steps[from..to] + steps[to..]
+
+  depths_join(steps[..from], [group])
+  depths_join(steps[..from], steps[from..to])
+  depths_join(steps[..from] + [group], steps[to..])
+  depths_join(steps[..from] + steps[from..to], steps[to..])
+}
