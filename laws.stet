@@ -6,6 +6,26 @@ fn outcome<T: Owned + Copy + Equal>(steps: [Step<T>]) -> Effect<T>? {
   compose(steps) catch _ { none }
 }
 
+// Two descriptions give equal effects if they differ only in placeholder names, and not otherwise.
+pub proof fn names_are_ignored<T: Owned + Copy + Equal>(
+  inputs: [Item<T>],
+  outputs: [Item<T>],
+  other_inputs: [Item<T>],
+  other_outputs: [Item<T>],
+) {
+  claim if Effect.new(inputs, outputs) returns first
+      and Effect.new(other_inputs, other_outputs) returns second {
+    (first == second)
+      == (inputs.size == other_inputs.size
+        and differ_only_in_names(inputs + outputs, other_inputs + other_outputs))
+  }
+
+  if Effect.new(inputs, outputs) returns first
+      and Effect.new(other_inputs, other_outputs) returns second {
+    same_pattern_is_equal(first.slots, inputs + outputs, second.slots, other_inputs + other_outputs)
+  }
+}
+
 // Composition is associative: any stretch of steps can be replaced with its own composition.
 pub proof fn grouping_is_ignored<T: Owned + Copy + Equal>(
   steps: [Step<T>],

@@ -2,6 +2,33 @@ part of stackeffects
 
 // What the claims mean by an effect, and by running steps. None of this is compiled.
 
+// Whether slots have the items' types, and are alike just where the items have the same
+// placeholder.
+spec fn stands_for<T: Owned + Equal>(slots: [Slot<T>], items: [Item<T>]) -> Bool {
+  slots.size == items.size
+    and (every at, item in items {
+      if item is :known(kind) {
+        slots[at] is :known(same) and same == kind
+      } else {
+        slots[at] is :like(_)
+      }
+    })
+    and every i in 0..items.size, j in 0..items.size {
+      (slots[i] == slots[j]) == (items[i] == items[j])
+    }
+}
+
+// Whether one list becomes the other if its placeholders are renamed, one for one.
+spec fn differ_only_in_names<T: Owned + Equal>(first: [Item<T>], second: [Item<T>]) -> Bool {
+  first.size == second.size
+    and (every at, item in first {
+      if item is :known(_) { second[at] == item } else { second[at] is :placeholder(_) }
+    })
+    and every i in 0..first.size, j in 0..first.size {
+      (first[i] == first[j]) == (second[i] == second[j])
+    }
+}
+
 // Whether the effect can turn one whole stack of actual types into another.
 spec fn Effect.allows(self, before: Row<T>, after: Row<T>) -> Bool {
   can_turn(@slots, @depths.before, before, after)

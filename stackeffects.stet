@@ -5,7 +5,7 @@
 
 pub module
 
-part combining, laws, meaning, notation, problems, proofs/grouping, proofs/runs
+part combining, laws, meaning, notation, problems, proofs/grouping, proofs/names, proofs/runs
 
 import ./depths { Depths }
 import ./draft { Draft, Misfit }
@@ -26,6 +26,10 @@ pub type Effect<T: Owned + Copy + Equal> {
 Effect is Equal
 
 pub fn Effect.new(inputs: [Item<T>], outputs: [Item<T>]) -> Effect<T> {
+  claim result.input_count() == inputs.size and result.output_count() == outputs.size
+  claim result.greatest_depth() == max(inputs.size, outputs.size)
+  claim stands_for(result.slots, inputs + outputs)
+
   Effect {
     slots: without_names(inputs + outputs),
     depths: Depths.of_step(inputs.size, outputs.size),
@@ -53,13 +57,21 @@ pub fn Effect.depth_change(self) -> Int { @depths.change() }
 // The most items that are ever on a stack that starts with just the inputs.
 pub fn Effect.greatest_depth(self) -> Size { @depths.greatest }
 
-fn without_names<T: Owned + Copy>(items: [Item<T>]) -> List<Slot<T>> {
-  claim result.size == items.size and is_canonical(result)
+fn without_names<T: Owned + Copy + Equal>(items: [Item<T>]) -> List<Slot<T>> {
+  claim stands_for(result, items) and is_canonical(result)
 
   var slots = List<Slot<T>>(), first_use = Map<Text, Size>()
   for at, item in items {
-    invariant slots.size == at and is_canonical(slots)
-    invariant every _, first in first_use { first < at and slots[first] == :like(first) }
+    invariant stands_for(slots, items[..at]) and is_canonical(slots)
+    invariant every name, first in first_use {
+      first < at and slots[first] == :like(first) and items[first] == :placeholder(name)
+    }
+
+    invariant every done in 0..at {
+      if items[done] is :placeholder(name) {
+        first_use.get(name) is some(first) and slots[done] == :like(first)
+      }
+    }
 
     slots.push(match item {
       :known(kind) => :known(kind)
