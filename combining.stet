@@ -29,6 +29,18 @@ pub fn compose<T: Owned + Copy + Equal>(steps: [Step<T>]) -> Effect<T> fails Mis
     }
   }
 
+  // The step that's blamed is the first one that can't run, even on a stack that's deep enough.
+  claim if fails problem {
+    problem.is_about(steps)
+      and problem.side is :inputs
+      and (any before: Row<T>, after: Row<T> { can_run(steps[..problem.index], before, after) })
+      and every before: Row<T>, after: Row<T> {
+        if before.types.size >= depth_needed(steps) {
+          not can_run(steps[..problem.index + 1], before, after)
+        }
+      }
+  }
+
   var depths = Depths.of_step(0, 0)
   for at, step in steps {
     invariant depths.before == depth_needed(steps[..at])
@@ -51,6 +63,7 @@ pub fn compose<T: Owned + Copy + Equal>(steps: [Step<T>]) -> Effect<T> fails Mis
     proof {
       run_continues(steps, index)
       runs_begin_well(steps, index + 1)
+      allows_something(types)
     }
 
     types.run(step.effect.slots, step.effect.input_count()) catch misfit {
@@ -72,6 +85,7 @@ pub fn merge<T: Owned + Copy + Equal>(branches: [Step<T>]) -> Effect<T>
       == (branches.size > 0 and every branch in branches { branch.effect.allows(before, after) })
   }
 
+  claim if fails Mismatch(problem) { problem.is_about(branches) }
   claim (fails NoBranches) == (branches.size == 0)
   claim (fails Unbalanced) == any branch in branches {
     branch.effect.depth_change() != branches[0].effect.depth_change()
@@ -131,6 +145,7 @@ pub fn repeat<T: Owned + Copy + Equal>(body: Step<T>) -> Effect<T> fails Mismatc
       == (before == after and body.effect.allows(before, after))
   }
 
+  claim if fails Mismatch(problem) { problem.is_about([body]) }
   claim (fails Unbalanced) == (body.effect.depth_change() != 0)
   claim if succeeds { result.depths == body.effect.depths }
 

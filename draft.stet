@@ -3,7 +3,7 @@
 part proofs/draft
 
 import ./slots { Row, Slot, can_turn, differ_only_on_top, fits, is_canonical, points_back }
-import ./solver { Cell, Clash, Guess, Solver }
+import ./solver { Cell, Clash, Guess, Solver, some_solution }
 
 // `before` is the stack at the start, and `after` is the stack as the latest step left it.
 pub type Draft<T: Owned + Copy + Equal> { solver: Solver<T>, before: List<Cell>, after: List<Cell> }

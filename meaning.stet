@@ -51,6 +51,10 @@ spec fn can_run<T: Owned + Copy + Equal>(steps: [Step<T>], before: Row<T>, after
   any trace: Trace<T> { trace.follows(steps, before, after) }
 }
 
+spec fn Mismatch.is_about<T: Owned + Copy + Equal>(self, steps: [Step<T>]) -> Bool {
+  @index < steps.size and @step == steps[@index].name and @expected != @found
+}
+
 spec fn total_change<T: Owned + Copy + Equal>(steps: [Step<T>]) -> Int {
   steps.sum(step => step.effect.depth_change())
 }

@@ -8,7 +8,7 @@ pub module
 part combining, laws, meaning, notation, problems, proofs/grouping, proofs/names, proofs/runs
 
 import ./depths { Depths }
-import ./draft { Draft, Misfit }
+import ./draft { Draft, Misfit, allows_something }
 import ./slots { Row, Slot, can_turn, differ_only_on_top, fits, is_canonical }
 
 // A placeholder stands for any type, but for the same one wherever its effect uses that name.

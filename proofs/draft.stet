@@ -231,3 +231,12 @@ proof fn agreement_is_complete<T: Owned + Copy + Equal>(
     == after.top(draft.after.size)
   prove draft.shows_branch(longer, slots, input_count, cells, before, after)
 }
+
+pub proof fn allows_something<T: Owned + Copy + Equal>(draft: Draft<T>) {
+  claim any before: Row<T>, after: Row<T> { draft.allows(before, after) }
+
+  guess = some_solution(draft.solver.slots)
+  before = Row { types: guess.types_of(draft.before) }
+  after = Row { types: guess.types_of(draft.after) }
+  prove draft.shows(guess, before, after) and draft.allows(before, after)
+}

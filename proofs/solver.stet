@@ -42,3 +42,16 @@ proof fn solution_is_right<T: Owned + Equal>(
   claim solution(flat, cells, types).solves(flat)
   claim solution(flat, cells, types).types_of(cells) == types
 }
+
+// Until a solver fails, there's always a guess that solves it.
+pub spec fn some_solution<T: Owned + Equal>(slots: [Slot<T>]) -> Guess<T> {
+  opaque
+
+  require points_back(slots)
+
+  claim result.types.size == slots.size and result.solves(slots)
+
+  last = slots.last() else return Guess { types: [] }
+  earlier = some_solution(slots[..slots.size - 1])
+  Guess { types: earlier.types + [earlier.fill(last)] }
+}
