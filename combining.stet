@@ -9,6 +9,8 @@ pub fn Effect.named(take self, name: Str) -> Step<T> { Step { name, effect: self
 
 // Returns the effect of taking the steps in order, or fails at the first one that doesn't fit.
 pub fn compose<T: Owned + Copy + Equal>(steps: [Step<T>]) -> Effect<T> fails Mismatch<T> {
+  claim terminates
+
   // The result allows all that the steps can do and nothing else, and only steps that can't run
   // fail.
   claim every before: Row<T>, after: Row<T> {
@@ -79,6 +81,8 @@ pub fn compose<T: Owned + Copy + Equal>(steps: [Step<T>]) -> Effect<T> fails Mis
 // before their types.
 pub fn merge<T: Owned + Copy + Equal>(branches: [Step<T>]) -> Effect<T>
     fails Mismatch<T> | Unbalanced | NoBranches {
+  claim terminates
+
   // The result allows just what every branch does, and it only fails if they agree on nothing.
   claim every before: Row<T>, after: Row<T> {
     (succeeds and result.allows(before, after))
@@ -139,6 +143,8 @@ pub fn merge<T: Owned + Copy + Equal>(branches: [Step<T>]) -> Effect<T>
 // Returns the effect of running a loop's body any number of times, including none. The body has to
 // leave the stack with the depth and the types that it found.
 pub fn repeat<T: Owned + Copy + Equal>(body: Step<T>) -> Effect<T> fails Mismatch<T> | Unbalanced {
+  claim terminates
+
   // The result allows just the stacks that the body can leave as it found them.
   claim every before: Row<T>, after: Row<T> {
     (succeeds and result.allows(before, after))

@@ -42,5 +42,7 @@ pub fn Depths.or_else(self, other: Depths) -> Depths {
 
 // The same work, with some more items lying untouched underneath.
 fn Depths.on_top_of(self, count: Size) -> Depths {
-  Depths { before: @before + count, after: @after + count, greatest: @greatest + count }
+  // Each of these items was once in memory, so it would take years of calls to count this many.
+  greatest = Size.of(@greatest + count) else panic("a stack is more than 2^56 items deep")
+  Depths { before: @before + count, after: @after + count, greatest }
 }

@@ -45,13 +45,15 @@ pub fn Draft.unrelated(depth_before: Size, depth_after: Size) -> Draft<T> {
   }
 
   var solver = Solver<T>.new()
-  cells = solver.add(free_slots<T>(depth_before + depth_after))
-  draft = Draft { solver, before: cells[..depth_before], after: cells[depth_before..] }
+  start = solver.add(free_slots<T>(depth_before))
+  end = solver.add(free_slots<T>(depth_after))
+  draft = Draft { solver, before: start, after: end }
   prove every before: Row<T>, after: Row<T> {
     if differ_only_on_top(before, depth_before, after, depth_after) { draft.allows(before, after) }
   } by {
     guess = Guess { types: before.top(depth_before) + after.top(depth_after) }
-    prove guess.types_of(cells) == guess.types
+    prove guess.types_of(draft.before) == before.top(depth_before)
+    prove guess.types_of(draft.after) == after.top(depth_after)
     prove draft.shows(guess, before, after)
   }
 

@@ -45,6 +45,8 @@ pub fn Solver.add(edit self, slots: [Slot<T>]) -> List<Cell> {
 // pairs stay joined.
 pub fn Solver.unify(edit self, expected: [Cell], found: [Cell]) fails Clash<T> {
   require expected.size == found.size
+  proved require every cell in expected { cell < @slots.size }
+  proved require every cell in found { cell < @slots.size }
 
   claim @slots.size == old @slots.size
   claim if fails clash {
@@ -68,6 +70,8 @@ pub fn Solver.unify(edit self, expected: [Cell], found: [Cell]) fails Clash<T> {
 }
 
 fn Solver.unify_pair(edit self, expected: Cell, found: Cell, position: Size) fails Clash<T> {
+  proved require expected < @slots.size and found < @slots.size
+
   claim @slots.size == old @slots.size
   claim if fails clash { clash.position == position and clash.expected != clash.found }
   claim every guess: Guess<T> {
@@ -87,6 +91,8 @@ fn Solver.unify_pair(edit self, expected: Cell, found: Cell, position: Size) fai
 
 // Returns the cell's type, or else the free cell that it's like.
 fn Solver.resolve(edit self, cell: Cell) -> Slot<T> {
+  proved require cell < @slots.size
+
   claim @slots.size == old @slots.size
   claim every guess: Guess<T> { guess.solves(@slots) == guess.solves(old @slots) }
   claim every guess: Guess<T> {

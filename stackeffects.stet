@@ -5,6 +5,8 @@
 
 pub module
 
+must only panic explicitly
+
 part combining, laws, meaning, notation, problems, proofs/grouping, proofs/names, proofs/runs
 
 import ./depths { Depths }
