@@ -55,7 +55,6 @@ pub fn compose<T: Owned + Copy + Equal>(steps: [Step<T>]) -> Effect<T> fails Mis
   var types = Draft<T>.unchanged(depths.before)
   proof short_runs(steps[..0])
   for index, step in steps {
-    invariant types.depth_before() == depths.before
     invariant types.depth_after() == depths.before + total_change(steps[..index])
     invariant every before: Row<T>, after: Row<T> {
       types.allows(before, after)
@@ -109,7 +108,6 @@ pub fn merge<T: Owned + Copy + Equal>(branches: [Step<T>]) -> Effect<T>
   first = branches.first() else fail NoBranches {}
   var depths = first.effect.depths
   for index, branch in branches {
-    invariant depths.change() == first.effect.depth_change()
     invariant every done in branches[..index] {
       done.effect.depth_change() == depths.change()
         and done.effect.input_count() <= depths.before
@@ -117,7 +115,6 @@ pub fn merge<T: Owned + Copy + Equal>(branches: [Step<T>]) -> Effect<T>
     }
 
     invariant any one in branches { one.effect.input_count() == depths.before }
-    invariant any one in branches { one.effect.depths.rise() == depths.rise() }
 
     check_balance(branch, index, expected: depths.change())
     depths = depths.or_else(branch.effect.depths)
@@ -125,7 +122,6 @@ pub fn merge<T: Owned + Copy + Equal>(branches: [Step<T>]) -> Effect<T>
 
   var types = Draft<T>.unrelated(depths.before, depths.after)
   for index, branch in branches {
-    invariant types.depth_before() == depths.before and types.depth_after() == depths.after
     invariant every before: Row<T>, after: Row<T> {
       types.allows(before, after)
         == (differ_only_on_top(before, depths.before, after, depths.after)

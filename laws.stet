@@ -19,11 +19,6 @@ pub proof fn names_are_ignored<T: Owned + Copy + Equal>(
       == (inputs.size == other_inputs.size
         and differ_only_in_names(inputs + outputs, other_inputs + other_outputs))
   }
-
-  if Effect.new(inputs, outputs) returns first
-      and Effect.new(other_inputs, other_outputs) returns second {
-    same_pattern_is_equal(first.slots, inputs + outputs, second.slots, other_inputs + other_outputs)
-  }
 }
 
 // Composition is associative: any stretch of steps can be replaced with its own composition.

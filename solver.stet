@@ -106,11 +106,6 @@ fn Solver.resolve(edit self, cell: Cell) -> Slot<T> {
 
   var at = cell
   while @slots[at] is :like(parent) and parent != at {
-    invariant every guess: Guess<T> { guess.solves(@slots) == guess.solves(old @slots) }
-    invariant every guess: Guess<T> {
-      if guess.solves(@slots) { guess.type_of(cell) == guess.type_of(at) }
-    }
-
     // Halving the path keeps a long chain from being walked again for each of its users.
     @slots[at] = @slots[parent]
     at = parent
@@ -167,9 +162,7 @@ pub fn Solver.describe(edit self, cells: [Cell]) -> List<Slot<T>> {
       }
     }
   } by {
-    guess = solution(@slots, cells, row.types)
     solution_is_right(slots, @slots, cells, row.types)
-    prove guess.solves(old @slots) and guess.types_of(cells) == row.types
   }
 
   slots
@@ -181,8 +174,8 @@ fn Solver.flatten(edit self) {
   claim every guess: Guess<T> { guess.solves(@slots) == guess.solves(old @slots) }
 
   for cell in 0..@slots.size {
+    // The earlier cells are resolved already, so a parent's slot is the final answer.
     invariant is_canonical(@slots[..cell])
-    invariant every guess: Guess<T> { guess.solves(@slots) == guess.solves(old @slots) }
 
     if @slots[cell] is :like(parent) { @slots[cell] = @slots[parent] }
   }

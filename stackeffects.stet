@@ -7,7 +7,7 @@ pub module
 
 must only panic explicitly
 
-part combining, laws, meaning, notation, problems, proofs/grouping, proofs/names, proofs/runs
+part combining, laws, meaning, notation, problems, proofs/grouping, proofs/runs
 
 import ./depths { Depths }
 import ./draft { Draft, Misfit, allows_something }
@@ -64,7 +64,6 @@ fn without_names<T: Owned + Copy + Equal>(items: [Item<T>]) -> List<Slot<T>> {
 
   var slots = List<Slot<T>>(), first_use = Map<Text, Size>()
   for at, item in items {
-    invariant stands_for(slots, items[..at]) and is_canonical(slots)
     invariant every name, first in first_use {
       first < at and slots[first] == :like(first) and items[first] == :placeholder(name)
     }

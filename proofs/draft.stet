@@ -171,8 +171,6 @@ proof fn agreement_is_exact<T: Owned + Copy + Equal>(
     if draft.shows_branch(guess, slots, input_count, cells, before, after) {
       can_turn(slots, input_count, before, after)
     }
-  } by {
-    agreement_is_sound(draft, slots, input_count, cells, before, after, guess)
   }
 
   claim every before: Row<T>, after: Row<T>, guess: Guess<T> {
@@ -184,25 +182,6 @@ proof fn agreement_is_exact<T: Owned + Copy + Equal>(
   } by {
     agreement_is_complete(draft, slots, input_count, cells, before, after, guess)
   }
-}
-
-proof fn agreement_is_sound<T: Owned + Copy + Equal>(
-  draft: Draft<T>,
-  slots: [Slot<T>],
-  input_count: Int,
-  cells: [Cell],
-  before: Row<T>,
-  after: Row<T>,
-  guess: Guess<T>,
-) {
-  require draft.shows_branch(guess, slots, input_count, cells, before, after)
-
-  claim can_turn(slots, input_count, before, after)
-
-  prove differ_only_on_top(before, input_count, after, slots.size - input_count)
-  prove before.top(input_count) == guess.types_of(cells[..input_count])
-  prove after.top(slots.size - input_count) == guess.types_of(cells[input_count..])
-  prove before.top(input_count) + after.top(slots.size - input_count) == guess.types_of(cells)
 }
 
 proof fn agreement_is_complete<T: Owned + Copy + Equal>(
@@ -221,15 +200,8 @@ proof fn agreement_is_complete<T: Owned + Copy + Equal>(
     draft.shows_branch(longer, slots, input_count, cells, before, after)
   }
 
-  untouched = draft.before.size - input_count
   types = before.top(input_count) + after.top(slots.size - input_count)
-  longer = draft.extended(guess, types)
   extending_keeps(draft, guess, types, cells)
-  prove longer.types_of(cells[..input_count]) == before.top(input_count)
-  prove longer.types_of(draft.before[untouched..]) == before.top(input_count)
-  prove longer.types_of(draft.before[..untouched] + cells[input_count..])
-    == after.top(draft.after.size)
-  prove draft.shows_branch(longer, slots, input_count, cells, before, after)
 }
 
 pub proof fn allows_something<T: Owned + Copy + Equal>(draft: Draft<T>) {

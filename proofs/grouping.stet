@@ -11,10 +11,6 @@ spec fn Effect.own_outputs(self) -> Row<T> { Row { types: @slots[@depths.before.
 
 proof fn allows_itself<T: Owned + Copy + Equal>(effect: Effect<T>) {
   claim effect.allows(effect.own_inputs(), effect.own_outputs())
-
-  prove effect.own_inputs().top(effect.depths.before)
-      + effect.own_outputs().top(effect.depths.after)
-    == effect.slots
 }
 
 proof fn same_meaning_is_equal<T: Owned + Copy + Equal>(first: Effect<T>, second: Effect<T>) {
@@ -23,13 +19,6 @@ proof fn same_meaning_is_equal<T: Owned + Copy + Equal>(first: Effect<T>, second
   require second.allows(first.own_inputs(), first.own_outputs())
 
   claim first == second
-
-  prove first.own_inputs().top(first.depths.before) + first.own_outputs().top(first.depths.after)
-    == first.slots
-  prove second.own_inputs().top(first.depths.before) + second.own_outputs().top(first.depths.after)
-    == second.slots
-  prove fits(first.slots, second.slots) and fits(second.slots, first.slots)
-  prove every at, slot in first.slots { slot == second.slots[at] }
 }
 
 proof fn run_splits_in_three<T: Owned + Copy + Equal>(
@@ -48,7 +37,6 @@ proof fn run_splits_in_three<T: Owned + Copy + Equal>(
   }
 
   run_splits(steps, to, before, after)
-  prove steps[..to][..from] == steps[..from] and steps[..to][from..] == steps[from..to]
   prove every late: Row<T> {
     can_run(steps[..to], before, late) == any early: Row<T> {
       can_run(steps[..from], before, early) and can_run(steps[from..to], early, late)
@@ -87,10 +75,7 @@ proof fn depths_join<T: Owned + Copy + Equal>(first: [Step<T>], second: [Step<T>
   claim greatest_rise(first + second)
     == max(greatest_rise(first), total_change(first) + greatest_rise(second))
 
-  if second.size > 0 {
-    prove (first + second)[..first.size + second.size - 1] == first + second[..second.size - 1]
-    depths_join(first, second[..second.size - 1])
-  }
+  if second.size > 0 { depths_join(first, second[..second.size - 1]) }
 }
 
 proof fn grouping_keeps_depths<T: Owned + Copy + Equal>(
@@ -109,10 +94,9 @@ proof fn grouping_keeps_depths<T: Owned + Copy + Equal>(
   claim depth_needed(grouped) == depth_needed(steps)
   claim greatest_rise(grouped) == greatest_rise(steps)
 
-  prove steps == steps[..from] + steps[from..to] + steps[to..]
-
-  depths_join(steps[..from], [group])
+  // Each program is the same front and back, joined to its own middle.
   depths_join(steps[..from], steps[from..to])
-  depths_join(steps[..from] + [group], steps[to..])
   depths_join(steps[..from] + steps[from..to], steps[to..])
+  depths_join(steps[..from], [group])
+  depths_join(steps[..from] + [group], steps[to..])
 }

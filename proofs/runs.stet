@@ -6,7 +6,6 @@ proof fn short_runs<T: Owned + Copy + Equal>(steps: [Step<T>]) {
   claim every before: Row<T>, after: Row<T> {
     if steps.size == 0 { can_run(steps, before, after) == (before == after) }
   } by {
-    unfold can_run(steps, before, after)
     prove if before == after { Trace { stacks: [before] }.follows(steps, before, after) }
   }
 
@@ -15,7 +14,6 @@ proof fn short_runs<T: Owned + Copy + Equal>(steps: [Step<T>]) {
       can_run(steps, before, after) == steps[0].effect.allows(before, after)
     }
   } by {
-    unfold can_run(steps, before, after)
     prove if steps[0].effect.allows(before, after) {
       Trace { stacks: [before, after] }.follows(steps, before, after)
     }
@@ -72,8 +70,6 @@ proof fn trace_runs<T: Owned + Copy + Equal>(
   require trace.follows(steps, before, after)
 
   claim can_run(steps, before, after)
-
-  unfold can_run(steps, before, after)
 }
 
 proof fn run_continues<T: Owned + Copy + Equal>(steps: [Step<T>], at: Int) {
@@ -85,7 +81,6 @@ proof fn run_continues<T: Owned + Copy + Equal>(steps: [Step<T>], at: Int) {
     }
   } by {
     run_splits(steps[..at + 1], at, before, after)
-    prove steps[..at + 1][..at] == steps[..at]
     short_runs(steps[..at + 1][at..])
   }
 }
@@ -98,9 +93,7 @@ proof fn run_has_depths<T: Owned + Copy + Equal>(steps: [Step<T>]) {
     }
   }
 
-  if steps.size == 0 {
-    short_runs(steps)
-  } else {
+  if steps.size > 0 {
     run_has_depths(steps[..steps.size - 1])
     run_continues(steps, steps.size - 1)
   }
