@@ -12,3 +12,12 @@
 4. After a branch or a loop, the stack has the same depth and types whichever way the program went.
 5. With the inputs that are reported, the stack never runs out, and never grows past the greatest depth.
 6. A mismatch names the first step that doesn't fit, the stack position, and the two types.
+
+## Other rules
+- If a step has several items that don't fit, the mismatch is about the deepest one. A placeholder is expected to keep the type of the deepest item that it meets.
+- `merge` checks every branch's change in depth, against the first branch's, before it checks any types.
+- A branch that reaches less far down than another leaves the deeper items as they were, so the other branch can't change their types.
+- A loop's body is step 0 in a failure.
+- Composing no steps gives `( -- )`.
+- A printed effect doesn't show its greatest depth, so one that's read back is only as deep as its inputs or its outputs.
+- In the notation, the parentheses are optional, and `--` needs white space between it and an item.

@@ -1,3 +1,72 @@
 # stackeffects
 
-A Stet package that describes what operations take from a stack and leave on it, and checks that they fit together.
+A Stet package that checks that the steps of a stack program fit together, as in a calculator, a bytecode or a stream of drawing commands. You describe each step by the items that it takes and leaves, with your own types and placeholders for any type. It composes steps, merges branches and checks loops, and reports the inputs needed, the outputs left and the greatest depth reached.
+
+Add it to your program with `stet add PATH_TO_THIS_FOLDER local/stackeffects`.
+
+```stet
+import local/stackeffects { Effect, compose, merge, repeat }
+
+type Kind = number | flag
+
+fn main() {
+  dup = Effect<Kind>.parse("'a -- 'a 'a", Kind.from_name).named("dup")
+  times = Effect<Kind>.parse("number number -- number", Kind.from_name).named("times")
+  less = Effect<Kind>.parse("number number -- flag", Kind.from_name).named("less")
+  skip = Effect<Kind>.new([], []).named("skip")
+
+  square = compose([dup, times])
+  Console.print("{square} reaches {square.greatest_depth()}")  // ( number -- number ) reaches 2
+
+  Console.print("{merge([square.named("square"), skip])}")  // ( number -- number )
+  Console.print("{repeat(square.named("square"))}")  // ( number -- number )
+
+  // times (step 2) needs number at stack position 1, but finds flag
+  _ = compose([less, dup, times]) catch e { Console.print("{e}") }
+}
+```
+
+[demo/main.stet](demo/main.stet) is a longer example, with an `if` and a `while`.
+
+## Describing a step
+A type is any value of yours that can be copied and compared, such as a variant or a Text. Two types match if they're equal. A placeholder stands for a whole type, and for the same one throughout its own effect. Items are listed from the bottom of the stack to the top.
+
+| Call | What it does |
+|-|-|
+| `Effect.new(inputs, outputs)` | Makes an effect from lists of `:known(your_type)` and `:placeholder("name")`. |
+| `Effect.parse(text, type_named)` | Reads `"'a 'a flag -- 'a"`. Your function looks up each word that doesn't start with `'`. It fails with a `NotationError`. |
+| `effect.named(name)` | Makes a `Step`, which has a name for failures to give. |
+| `effect.inputs()`, `effect.outputs()` | List the items, with placeholders renamed a, b, c and so on. |
+| `effect.input_count()`, `output_count()`, `depth_change()` | Count them. `input_count()` is the depth that the stack needs. |
+| `effect.greatest_depth()` | The most items that are ever on a stack that starts with just the inputs. |
+| `a == b` | Compares the items and the greatest depths, and ignores placeholder names. |
+| `"{effect}"` | Prints `( 'a 'a flag -- 'a )`, if your type can be printed. |
+
+## Combining steps
+| Call | The effect of | Fails with |
+|-|-|-|
+| `compose(steps)` | the steps in order | `Mismatch` |
+| `merge(branches)` | any one of the branches | `Mismatch`, `Unbalanced`, `NoBranches` |
+| `repeat(body)` | the body any number of times, including none | `Mismatch`, `Unbalanced` |
+
+A branch or a loop doesn't take a condition by itself, so put a step such as `flag --` before it. A loop that runs at least once is its body, followed by `repeat` of that body.
+
+- A `Mismatch` has the `step`'s name, its `index` in the list, the stack `position` (0 is the top), and the `expected` and `found` types. Its `side` says whether that's among the step's `:inputs`, or in the stack that it leaves (`:outputs`).
+- `Unbalanced` has the `step`, its `index`, and the `expected` and `found` change in depth.
+
+`compose` takes time in near proportion to the size of its steps, however deep the stack gets, and checks a million in under a second. So give it a whole list, and not one more step at a time. `merge` looks at all of the result's items once for each branch.
+
+## What's proved
+- `compose` accepts just the steps that can run one after another, and its result allows exactly the stacks that they can take and leave.
+- With the inputs that it reports, the stack never runs out and never passes the greatest depth. Neither number is larger than it has to be.
+- Composition is associative. Replacing any stretch of steps with its composition gives an equal effect, or both are refused.
+- Two effects from `Effect.new` are equal exactly when they differ only in placeholder names.
+- `merge` only accepts branches that change the depth equally, and its result allows exactly what all of them do. It has enough inputs and room for each.
+- `repeat` allows exactly the stacks that the body can leave with the types that it found.
+- A mismatch gives a step's name and index, and two different types. From `compose`, it's the first step that can't run.
+- Those three calls always end, and no index is ever out of range. A depth is checked at run time, and panics if it passes 2^56.
+
+The code is generic, but each proof is checked with a plain variant or Int as the type of types. meaning.stet and slots.stet define their terms.
+
+## What's only tested
+A mismatch's position and which two types it gives, which branch is blamed, and the lists from `inputs()` and `outputs()` are compared with a plain checker, on every pair of small steps and on generated programs. Reading and printing the notation, the wording of failures and the speed are tested too.

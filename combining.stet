@@ -31,6 +31,16 @@ pub fn compose<T: Owned + Copy + Equal>(steps: [Step<T>]) -> Effect<T> fails Mis
     }
   }
 
+  // It needs all of those inputs, and really gets that deep.
+  claim if succeeds and steps.size > 0 {
+    (any at, step in steps {
+      step.effect.input_count() == result.input_count() + total_change(steps[..at])
+    })
+      and any at, step in steps {
+        total_change(steps[..at]) + step.effect.depths.rise() == result.depths.rise()
+      }
+  }
+
   // The step that's blamed is the first one that can't run, even on a stack that's deep enough.
   claim if fails problem {
     problem.is_about(steps)

@@ -66,6 +66,10 @@ spec fn depth_needed<T: Owned + Copy + Equal>(steps: [Step<T>]) -> Int {
     result + total_change(steps[..at]) >= step.effect.input_count()
   }
 
+  claim steps.size == 0 or any at, step in steps {
+    result + total_change(steps[..at]) == step.effect.input_count()
+  }
+
   last = steps.last() else return 0
   earlier = steps[..steps.size - 1]
   max(depth_needed(earlier), last.effect.input_count() - total_change(earlier))
@@ -76,6 +80,10 @@ spec fn greatest_rise<T: Owned + Copy + Equal>(steps: [Step<T>]) -> Int {
   claim result >= 0 and result >= total_change(steps)
   claim every at, step in steps {
     total_change(steps[..at]) + step.effect.depths.rise() <= result
+  }
+
+  claim steps.size == 0 or any at, step in steps {
+    total_change(steps[..at]) + step.effect.depths.rise() == result
   }
 
   last = steps.last() else return 0

@@ -106,6 +106,8 @@ fn Solver.resolve(edit self, cell: Cell) -> Slot<T> {
 
   var at = cell
   while @slots[at] is :like(parent) and parent != at {
+    decreases at
+
     // Halving the path keeps a long chain from being walked again for each of its users.
     @slots[at] = @slots[parent]
     at = parent
