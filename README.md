@@ -69,4 +69,4 @@ A branch or a loop doesn't take a condition by itself, so put a step such as `fl
 The code is generic, but each proof is checked with a plain variant or Int as the type of types. meaning.stet and slots.stet define their terms.
 
 ## What's only tested
-A mismatch's position and which two types it gives, which branch is blamed, and the lists from `inputs()` and `outputs()` are compared with a plain checker, on every pair of small steps and on generated programs. Reading and printing the notation, the wording of failures and the speed are tested too.
+A mismatch's position and which two types it gives, which branch is blamed, and the lists from `inputs()` and `outputs()` are compared with a plain checker, on every pair of small steps and on generated programs, including ones whose steps are the results of other calls. Reading and printing the notation, the wording of failures and the speed are tested too.

@@ -3,19 +3,29 @@
 
 import random
 import ../stackeffects { Effect, Item, Mismatch, Side, Step, Unbalanced, compose, merge, repeat }
-import ./helpers { Kind, Shape, Word, item_of, steps_of }
+import ./helpers { Kind, Shape, Word, effect_of, item_of }
 
 type Row = List<Item<Kind>>
 
-type Outcome =
-  | fits(Row, Row, Int)
-  | mismatch(Int, Side, Int, Kind, Kind)
-  | unbalanced(Int, Int, Int)
+// An effect, as the plain checker keeps it.
+pub data PlainStep { inputs: Row, outputs: Row, greatest: Int }
+
+// One effect, as each of the two checkers worked it out for itself.
+pub data Twin { real: Effect<Kind>, plain: PlainStep }
+
+pub fn twin_of(shape: Shape) -> Twin {
+  inputs = shape.inputs.map(item_of)
+  outputs = shape.outputs.map(item_of)
+  plain = PlainStep { inputs, outputs, greatest: max(inputs.size, outputs.size) }
+  Twin { real: effect_of(shape), plain }
+}
+
+type Outcome = fits(PlainStep) | mismatch(Int, Side, Int, Kind, Kind) | unbalanced(Int, Int, Int)
 
 data Refused { outcome: Outcome }
 
 // Each rule replaces a placeholder with an item, and they apply in order.
-type Model { rules: List<(Item<Kind>, Item<Kind>)> = [], name_count: Int = 0 }
+type Model { rules: List<(Item<Kind>, Item<Kind>)> = [], name_count: Int = 0, greatest: Int = 0 }
 
 fn Model.fresh(edit self, count: Int) -> Row {
   @name_count += count
@@ -43,21 +53,26 @@ fn Model.equate(edit self, expected: Row, found: Row, index: Int, side: Side) {
   }
 }
 
-fn Model.run(edit self, stack: Row, shape: Shape, index: Int) -> Row {
-  rest = stack.size - shape.inputs.size
-  @equate(items_for(shape.inputs, index), stack[rest..], index, :inputs)
-  stack[..rest] + items_for(shape.outputs, index)
+fn Model.run(edit self, stack: Row, step: PlainStep, index: Int) -> Row {
+  rest = stack.size - step.inputs.size
+  @greatest = max(@greatest, rest + step.greatest)
+  @equate(items_for(step.inputs, index), stack[rest..], index, :inputs)
+  stack[..rest] + items_for(step.outputs, index)
 }
 
 // Names the placeholders as the package says that it does.
-fn Model.outcome(self, before: Row, after: Row, greatest: Int) -> Outcome {
+fn Model.outcome(self, before: Row, after: Row) -> Outcome {
   var seen = Row(), items = Row()
   for item in (before + after).map(item => @rewrite(item)) {
     if item is :placeholder(_) { seen.push_unique(item) }
     items.push(if seen.find(item) is some(number) { :placeholder(name_of(number)) } else { item })
   }
 
-  :fits(items[..before.size], items[before.size..], greatest)
+  :fits(PlainStep {
+    inputs: items[..before.size],
+    outputs: items[before.size..],
+    greatest: @greatest,
+  })
 }
 
 fn name_of(number: Int) -> Text {
@@ -65,62 +80,56 @@ fn name_of(number: Int) -> Text {
   if number < 26 { letter } else { "{letter}{number / 26}" }
 }
 
-fn items_for(words: [Word], index: Int) -> Row {
-  words.map(word => {
-    if word is :int | :text { item_of(word) } else { :placeholder("{word} of step {index}") }
+fn items_for(items: Row, index: Int) -> Row {
+  items.map(item => {
+    if item is :placeholder(name) { :placeholder("{name} of step {index}") } else { item }
   })
 }
 
-fn change_of(shape: Shape) -> Int { shape.outputs.size - shape.inputs.size }
+pub fn PlainStep.change(self) -> Int { @outputs.size - @inputs.size }
 
-fn plain_compose(shapes: [Shape]) -> Outcome {
-  var model = Model {}, before = Row(), stack = Row(), greatest = 0
-  for index, shape in shapes {
-    while stack.size < shape.inputs.size {
+fn plain_compose(steps: [PlainStep]) -> Outcome {
+  var model = Model {}, before = Row(), stack = Row()
+  for index, step in steps {
+    while stack.size < step.inputs.size {
       extra = model.fresh(1)
       before = extra + before
       stack = extra + stack
-      greatest += 1
+      model.greatest += 1
     }
 
-    stack = model.run(stack, shape, index) catch e { return e.outcome }
-    greatest = max(greatest, stack.size)
+    stack = model.run(stack, step, index) catch e { return e.outcome }
   }
 
-  model.outcome(before, stack, greatest)
+  model.outcome(before, stack)
 }
 
-fn plain_merge(shapes: [Shape]) -> Outcome {
-  change = change_of(shapes[0])
-  for index, shape in shapes {
-    if change_of(shape) != change { return :unbalanced(index, change, change_of(shape)) }
+fn plain_merge(branches: [PlainStep]) -> Outcome {
+  change = branches[0].change()
+  for index, branch in branches {
+    if branch.change() != change { return :unbalanced(index, change, branch.change()) }
   }
 
   var model = Model {}
-  before = model.fresh(shapes.map(shape => shape.inputs.size).max() else panic("no branches"))
-  after = model.run(before, shapes[0], 0)
-  for index in 1..shapes.size {
+  before = model.fresh(branches.map(branch => branch.inputs.size).max() else panic("no branches"))
+  after = model.run(before, branches[0], 0)
+  for index in 1..branches.size {
     {
-      left = model.run(before, shapes[index], index)
+      left = model.run(before, branches[index], index)
       model.equate(after, left, index, :outputs)
     } catch e {
       return e.outcome
     }
   }
 
-  model.outcome(before, after, max(before.size, after.size))
+  model.outcome(before, after)
 }
 
-fn plain_repeat(body: Shape) -> Outcome {
-  if change_of(body) != 0 { return :unbalanced(0, 0, change_of(body)) }
-  var model = Model {}
-  stack = items_for(body.inputs, 0)
-  model.equate(stack, items_for(body.outputs, 0), 0, :outputs) catch e { return e.outcome }
-  model.outcome(stack, stack, stack.size)
-}
-
-fn accepted(effect: Effect<Kind>) -> Outcome {
-  :fits(effect.inputs(), effect.outputs(), effect.greatest_depth())
+fn plain_repeat(body: PlainStep) -> Outcome {
+  if body.change() != 0 { return :unbalanced(0, 0, body.change()) }
+  var model = Model { greatest: body.greatest }
+  model.equate(body.inputs, body.outputs, 0, :outputs) catch e { return e.outcome }
+  model.outcome(body.inputs, body.inputs)
 }
 
 fn mismatched(problem: Mismatch<Kind>) -> Outcome {
@@ -133,29 +142,60 @@ fn unbalanced(problem: Unbalanced) -> Outcome {
   :unbalanced(problem.index, problem.expected, problem.found)
 }
 
-fn expect_agreement(shapes: [Shape]) {
-  steps = steps_of(shapes)
-  expect (accepted(compose(steps)) catch e { mismatched(e) }) == plain_compose(shapes)
-  if shapes.is_empty() { return }
+fn refused(real: Outcome, expected: Outcome) -> Twin? {
+  expect real == expected
+  none
+}
 
-  merged = accepted(merge(steps)) catch e {
+fn accepted(real: Effect<Kind>, expected: Outcome) -> Twin? {
+  found = PlainStep {
+    inputs: real.inputs(),
+    outputs: real.outputs(),
+    greatest: real.greatest_depth(),
+  }
+
+  expect expected == :fits(found)
+  :fits(plain) = expected else return none
+  Twin { real, plain }
+}
+
+fn real_steps(twins: [Twin]) -> List<Step<Kind>> {
+  List.filled_by(twins.size, index => twins[index].real.named("step {index}"))
+}
+
+// Each of these three expects one answer from both checkers, and returns none if it's a refusal.
+pub fn compose_both(steps: [Twin]) -> Twin? {
+  expected = plain_compose(steps.map(step => step.plain))
+  accepted(compose(real_steps(steps)), expected) catch e { refused(mismatched(e), expected) }
+}
+
+pub fn merge_both(branches: [Twin]) -> Twin? {
+  expected = plain_merge(branches.map(branch => branch.plain))
+  accepted(merge(real_steps(branches)), expected) catch e {
     match e {
-      Mismatch(problem) => mismatched(problem)
-      Unbalanced(problem) => unbalanced(problem)
+      Mismatch(problem) => refused(mismatched(problem), expected)
+      Unbalanced(problem) => refused(unbalanced(problem), expected)
       else => panic("there is a branch")
     }
   }
+}
 
-  expect merged == plain_merge(shapes)
-
-  repeated = accepted(repeat(steps[0])) catch e {
+pub fn repeat_both(body: Twin) -> Twin? {
+  expected = plain_repeat(body.plain)
+  accepted(repeat(body.real.named("step 0")), expected) catch e {
     match e {
-      Mismatch(problem) => mismatched(problem)
-      Unbalanced(problem) => unbalanced(problem)
+      Mismatch(problem) => refused(mismatched(problem), expected)
+      Unbalanced(problem) => refused(unbalanced(problem), expected)
     }
   }
+}
 
-  expect repeated == plain_repeat(shapes[0])
+fn expect_agreement(shapes: [Shape]) {
+  steps = shapes.map(twin_of)
+  _ = compose_both(steps)
+  if steps.is_empty() { return }
+  _ = merge_both(steps)
+  _ = repeat_both(steps[0])
 }
 
 test "any steps get the plain checker's answer" (shapes: List<Shape>) { expect_agreement(shapes) }
@@ -177,7 +217,7 @@ test "every pair of small steps gets the plain checker's answer" {
 
 // Generated steps usually clash at once. These name a type rarely, so what's known of one has to
 // travel a long way.
-fn sparse_row(edit rng: random.Rng, size: Int) -> List<Word> {
+pub fn sparse_row(edit rng: random.Rng, size: Int) -> List<Word> {
   List.filled_by(
     size,
     _ => Word.all[if rng.below(10) == 0 { rng.below(2) } else { 2 + rng.below(3) }],
