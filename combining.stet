@@ -98,10 +98,26 @@ pub fn merge<T: Owned + Copy + Equal>(branches: [Step<T>]) -> Effect<T>
       == (branches.size > 0 and every branch in branches { branch.effect.allows(before, after) })
   }
 
-  claim if fails Mismatch(problem) { problem.is_about(branches) }
+  // The branch that's blamed is the first one that can't agree with those before it.
+  claim if fails Mismatch(problem) {
+    problem.is_about(branches)
+      and (any before: Row<T>, after: Row<T> {
+        all_allow(branches[..problem.index], before, after)
+      })
+      and every before: Row<T>, after: Row<T> {
+        if is_deep_enough(before, branches) {
+          not all_allow(branches[..problem.index + 1], before, after)
+        }
+      }
+  }
+
   claim (fails NoBranches) == (branches.size == 0)
   claim (fails Unbalanced) == any branch in branches {
     branch.effect.depth_change() != branches[0].effect.depth_change()
+  }
+
+  claim if fails Unbalanced(problem) {
+    problem.is_first_to_differ(branches, branches[0].effect.depth_change())
   }
 
   // It has enough inputs and enough room for each branch, and no more than some branch needs.
@@ -138,6 +154,7 @@ pub fn merge<T: Owned + Copy + Equal>(branches: [Step<T>]) -> Effect<T>
           and every done in branches[..index] { done.effect.allows(before, after) })
     }
 
+    proof allows_something(types)
     types.agree_with(branch.effect.slots, branch.effect.input_count()) catch misfit {
       fail mismatch(branch.name, index, misfit)
     }
@@ -159,6 +176,7 @@ pub fn repeat<T: Owned + Copy + Equal>(body: Step<T>) -> Effect<T> fails Mismatc
 
   claim if fails Mismatch(problem) { problem.is_about([body]) }
   claim (fails Unbalanced) == (body.effect.depth_change() != 0)
+  claim if fails Unbalanced(problem) { problem.is_first_to_differ([body], 0) }
   claim if succeeds { result.depths == body.effect.depths }
 
   check_balance(body, 0, expected: 0)

@@ -51,6 +51,31 @@ spec fn can_run<T: Owned + Copy + Equal>(steps: [Step<T>], before: Row<T>, after
   any trace: Trace<T> { trace.follows(steps, before, after) }
 }
 
+spec fn all_allow<T: Owned + Copy + Equal>(
+  branches: [Step<T>],
+  before: Row<T>,
+  after: Row<T>,
+) -> Bool {
+  every branch in branches { branch.effect.allows(before, after) }
+}
+
+spec fn is_deep_enough<T: Owned + Copy + Equal>(stack: Row<T>, branches: [Step<T>]) -> Bool {
+  every branch in branches { branch.effect.input_count() <= stack.types.size }
+}
+
+// Whether it names the first step whose change in depth isn't the one given, and has both numbers.
+spec fn Unbalanced.is_first_to_differ<T: Owned + Copy + Equal>(
+  self,
+  steps: [Step<T>],
+  change: Int,
+) -> Bool {
+  steps.find_where(step => step.effect.depth_change() != change) is some(first)
+    and @index == first
+    and @step == steps[first].name
+    and @expected == change
+    and @found == steps[first].effect.depth_change()
+}
+
 spec fn Mismatch.is_about<T: Owned + Copy + Equal>(self, steps: [Step<T>]) -> Bool {
   @index < steps.size and @step == steps[@index].name and @expected != @found
 }
