@@ -53,6 +53,17 @@ pub fn compose<T: Owned + Copy + Equal>(steps: [Step<T>]) -> Effect<T> fails Mis
       }
   }
 
+  // A stack that the step is given can match one that it takes, all the way up to the position.
+  // Whenever they do, they have the two types there.
+  claim if fails problem {
+    (any expected: Row<T>, found: Row<T> { problem.arises_in_sequence(steps, expected, found) })
+      and every expected: Row<T>, found: Row<T> {
+        if problem.arises_in_sequence(steps, expected, found) {
+          problem.is_between(expected, found)
+        }
+      }
+  }
+
   var depths = Depths.of_step(0, 0)
   for at, step in steps {
     invariant depths.before == depth_needed(steps[..at])

@@ -1,8 +1,10 @@
 // The types of an effect that's still being worked out, one step at a time.
 
-part proofs/draft
+part proofs/clashes, proofs/draft
 
-import ./slots { Row, Slot, can_turn, differ_only_on_top, fits, is_canonical, points_back }
+import ./slots {
+  Row, Slot, can_turn, differ_only_on_top, fits, is_canonical, match_below, points_back,
+}
 import ./solver { Cell, Clash, Guess, Solver, some_solution }
 
 // `before` is the stack at the start, and `after` is the stack as the latest step left it.
@@ -76,6 +78,7 @@ pub fn Draft.run(edit self, slots: [Slot<T>], input_count: Size) fails Misfit<T>
     misfit.side is :inputs
       and misfit.clash.position < input_count
       and misfit.clash.expected != misfit.clash.found
+      and (old self).refuses_step(slots, input_count, misfit.clash)
   }
 
   claim every before: Row<T>, after: Row<T> {
@@ -88,6 +91,7 @@ pub fn Draft.run(edit self, slots: [Slot<T>], input_count: Size) fails Misfit<T>
   proof run_is_exact(old self, slots, input_count, cells)
   untouched = @after.size - input_count
   @solver.unify(cells[..input_count], @after[untouched..]) catch clash {
+    proof step_clash_is_exact(old self, slots, input_count, cells, clash)
     fail Misfit { side: :inputs, clash }
   }
 
@@ -137,6 +141,23 @@ pub spec fn Draft.depth_after(self) -> Int { @after.size }
 // Whether the steps so far can turn one whole stack into another.
 pub spec fn Draft.allows(self, before: Row<T>, after: Row<T>) -> Bool {
   any guess: Guess<T> { @shows(guess, before, after) }
+}
+
+// Whether the clash is where a stack that the steps so far can leave parts from one that the next
+// step can take.
+pub spec fn Draft.refuses_step(self, slots: [Slot<T>], input_count: Int, clash: Clash<T>) -> Bool {
+  (any before: Row<T>, found: Row<T>, expected: Row<T>, left: Row<T> {
+    @allows(before, found)
+      and can_turn(slots, input_count, expected, left)
+      and match_below(expected.types, found.types, clash.position)
+  })
+    and every before: Row<T>, found: Row<T>, expected: Row<T>, left: Row<T> {
+      if @allows(before, found)
+          and can_turn(slots, input_count, expected, left)
+          and match_below(expected.types, found.types, clash.position) {
+        clash.is_between(expected.types, found.types)
+      }
+    }
 }
 
 spec fn Draft.shows(self, guess: Guess<T>, before: Row<T>, after: Row<T>) -> Bool {

@@ -80,6 +80,31 @@ spec fn Mismatch.is_about<T: Owned + Copy + Equal>(self, steps: [Step<T>]) -> Bo
   @index < steps.size and @step == steps[@index].name and @expected != @found
 }
 
+// Whether the steps before the blamed one can leave `found`, that step can take `expected`, and the
+// two stacks have the same types underneath the mismatch.
+spec fn Mismatch.arises_in_sequence<T: Owned + Copy + Equal>(
+  self,
+  steps: [Step<T>],
+  expected: Row<T>,
+  found: Row<T>,
+) -> Bool {
+  @index < steps.size
+    and match_below(expected.types, found.types, @position)
+    and (any left: Row<T> { steps[@index].effect.allows(expected, left) })
+    and any before: Row<T> {
+      before.types.size >= depth_needed(steps) and can_run(steps[..@index], before, found)
+    }
+}
+
+// Whether two stacks have the mismatch's types at its position.
+spec fn Mismatch.is_between<T: Owned + Copy + Equal>(
+  self,
+  expected: Row<T>,
+  found: Row<T>,
+) -> Bool {
+  has_at(expected.types, @position, @expected) and has_at(found.types, @position, @found)
+}
+
 spec fn total_change<T: Owned + Copy + Equal>(steps: [Step<T>]) -> Int {
   steps.sum(step => step.effect.depth_change())
 }

@@ -55,6 +55,22 @@ pub spec fn differ_only_on_top<T: Owned + Equal>(
     and before.types[..untouched] == after.types[..untouched]
 }
 
+// Whether two stacks are equally deep, and have the same types underneath a position, which counts
+// down from the top.
+pub spec fn match_below<T: Owned + Equal>(
+  first: [Slot<T>],
+  second: [Slot<T>],
+  position: Int,
+) -> Bool {
+  first.size == second.size
+    and 0 <= position < first.size
+    and every at in 0..first.size - 1 - position { first[at] == second[at] }
+}
+
+pub spec fn has_at<T: Owned + Equal>(types: [Slot<T>], position: Int, kind: T) -> Bool {
+  0 <= position < types.size and types[types.size - 1 - position] is :known(same) and same == kind
+}
+
 // Whether a step can turn one whole stack into another. Its slots are its inputs and then its
 // outputs.
 pub spec fn can_turn<T: Owned + Equal>(

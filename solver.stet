@@ -2,7 +2,7 @@
 
 part proofs/solver
 
-import ./slots { Row, Slot, fits, is_canonical, points_back }
+import ./slots { Row, Slot, fits, has_at, is_canonical, match_below, points_back }
 
 // Identifies one item in a Solver.
 pub type Cell = Size
@@ -53,6 +53,18 @@ pub fn Solver.unify(edit self, expected: [Cell], found: [Cell]) fails Clash<T> {
     clash.position < expected.size and clash.expected != clash.found
   }
 
+  // The earlier pairs can have the same types, and whenever they do, this pair has the clash's.
+  claim if fails clash {
+    (any guess: Guess<T> {
+      guess.solves(old @slots) and guess.reaches(clash, expected, found)
+    })
+      and every guess: Guess<T> {
+        if guess.solves(old @slots) and guess.reaches(clash, expected, found) {
+          clash.is_between(guess.types_of(expected), guess.types_of(found))
+        }
+      }
+  }
+
   claim every guess: Guess<T> {
     (succeeds and guess.solves(@slots))
       == (guess.solves(old @slots) and guess.types_of(expected) == guess.types_of(found))
@@ -65,6 +77,8 @@ pub fn Solver.unify(edit self, expected: [Cell], found: [Cell]) fails Clash<T> {
           and every done in 0..at { guess.type_of(expected[done]) == guess.type_of(found[done]) })
     }
 
+    spec example = some_solution(@slots)
+    prove example.solves(old @slots)
     @unify_pair(expected[at], found[at], position: expected.size - 1 - at)
   }
 }
@@ -74,6 +88,15 @@ fn Solver.unify_pair(edit self, expected: Cell, found: Cell, position: Size) fai
 
   claim @slots.size == old @slots.size
   claim if fails clash { clash.position == position and clash.expected != clash.found }
+  claim if fails clash {
+    every guess: Guess<T> {
+      if guess.solves(old @slots) {
+        guess.type_of(expected) == :known(clash.expected)
+          and guess.type_of(found) == :known(clash.found)
+      }
+    }
+  }
+
   claim every guess: Guess<T> {
     (succeeds and guess.solves(@slots))
       == (guess.solves(old @slots) and guess.type_of(expected) == guess.type_of(found))
@@ -202,4 +225,17 @@ pub spec fn Guess.fill(self, slot: Slot<T>) -> Slot<T> {
 // Whether the guess agrees with all that a solver knows.
 pub spec fn Guess.solves(self, slots: [Slot<T>]) -> Bool {
   every cell, slot in slots { @type_of(cell) == @fill(slot) }
+}
+
+// Whether the guess gives two rows of cells the same types, up to the place where they clashed.
+pub spec fn Guess.reaches(self, clash: Clash<T>, expected: [Cell], found: [Cell]) -> Bool {
+  match_below(@types_of(expected), @types_of(found), clash.position)
+}
+
+pub spec fn Clash.is_between<T: Owned + Equal>(
+  self,
+  expected: [Slot<T>],
+  found: [Slot<T>],
+) -> Bool {
+  has_at(expected, @position, @expected) and has_at(found, @position, @found)
 }

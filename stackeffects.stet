@@ -11,7 +11,7 @@ part combining, laws, meaning, notation, problems, proofs/grouping, proofs/runs
 
 import ./depths { Depths }
 import ./draft { Draft, Misfit, allows_something }
-import ./slots { Row, Slot, can_turn, differ_only_on_top, fits, is_canonical }
+import ./slots { Row, Slot, can_turn, differ_only_on_top, fits, has_at, is_canonical, match_below }
 
 // A placeholder stands for any type, but for the same one wherever its effect uses that name.
 pub type Item<T: Owned> = known(T) | placeholder(Text)

@@ -1,0 +1,121 @@
+part of draft
+
+// Turns what the solver claims of a clash, which is about cells, into claims about stacks. In each
+// lemma, `cells` are those that the solver has just added for a step's `slots`.
+
+// Whether a guess solves the draft, and a step that has just been added to it.
+spec fn Draft.admits(self, guess: Guess<T>, slots: [Slot<T>], cells: [Cell]) -> Bool {
+  guess.solves(@solver.slots) and fits(slots, guess.types_of(cells))
+}
+
+// What the solver claims when a step's inputs clash with some of the draft's cells.
+spec fn Draft.inputs_clash(
+  self,
+  slots: [Slot<T>],
+  cells: [Cell],
+  taken: [Cell],
+  clash: Clash<T>,
+) -> Bool {
+  taken.size <= cells.size
+    and (any guess: Guess<T> {
+      @admits(guess, slots, cells) and guess.reaches(clash, cells[..taken.size], taken)
+    })
+    and every guess: Guess<T> {
+      if @admits(guess, slots, cells) and guess.reaches(clash, cells[..taken.size], taken) {
+        clash.is_between(guess.types_of(cells[..taken.size]), guess.types_of(taken))
+      }
+    }
+}
+
+// A guess that reaches the clash gives a stack that the step can take, and that reaches it too.
+proof fn inputs_reach_clash<T: Owned + Copy + Equal>(
+  slots: [Slot<T>],
+  cells: [Cell],
+  taken: [Cell],
+  clash: Clash<T>,
+  guess: Guess<T>,
+  found: Row<T>,
+) {
+  require taken.size <= cells.size, fits(slots, guess.types_of(cells))
+  require guess.reaches(clash, cells[..taken.size], taken)
+  require taken.size <= found.types.size and found.top(taken.size) == guess.types_of(taken)
+
+  claim any expected: Row<T>, left: Row<T> {
+    can_turn(slots, taken.size, expected, left)
+      and match_below(expected.types, found.types, clash.position)
+  }
+
+  untouched = found.types[..found.types.size - taken.size]
+  expected = Row { types: untouched + guess.types_of(cells[..taken.size]) }
+  left = Row { types: untouched + guess.types_of(cells[taken.size..]) }
+  prove expected.top(taken.size) + left.top(slots.size - taken.size) == guess.types_of(cells)
+  prove can_turn(slots, taken.size, expected, left)
+  prove match_below(expected.types, found.types, clash.position)
+}
+
+// Any two such stacks give a guess that reaches the clash, so they have its types.
+proof fn inputs_have_clash<T: Owned + Copy + Equal>(
+  draft: Draft<T>,
+  slots: [Slot<T>],
+  cells: [Cell],
+  taken: [Cell],
+  clash: Clash<T>,
+  guess: Guess<T>,
+  found: Row<T>,
+  expected: Row<T>,
+  left: Row<T>,
+) {
+  require draft.are_new(cells, slots, taken.size), draft.inputs_clash(slots, cells, taken, clash)
+  require guess.solves(draft.solver.slots), every cell in taken { cell < draft.solver.slots.size }
+  require taken.size <= found.types.size and found.top(taken.size) == guess.types_of(taken)
+  require can_turn(slots, taken.size, expected, left)
+  require match_below(expected.types, found.types, clash.position), clash.position < taken.size
+
+  claim clash.is_between(expected.types, found.types)
+
+  types = expected.top(taken.size) + left.top(slots.size - taken.size)
+  longer = draft.extended(guess, types)
+  extending_keeps(draft, guess, types, cells)
+  prove longer.types_of(cells[..taken.size]) == expected.top(taken.size)
+  prove longer.types_of(taken) == found.top(taken.size)
+  prove draft.admits(longer, slots, cells) and longer.reaches(clash, cells[..taken.size], taken)
+}
+
+proof fn step_clash_is_exact<T: Owned + Copy + Equal>(
+  draft: Draft<T>,
+  slots: [Slot<T>],
+  input_count: Int,
+  cells: [Cell],
+  clash: Clash<T>,
+) {
+  require draft.are_new(cells, slots, input_count), clash.position < input_count <= draft.after.size
+  require draft.inputs_clash(slots, cells, draft.after[draft.after.size - input_count..], clash)
+
+  claim draft.refuses_step(slots, input_count, clash)
+
+  taken = draft.after[draft.after.size - input_count..]
+  prove every guess: Guess<T> {
+    if draft.admits(guess, slots, cells) and guess.reaches(clash, cells[..taken.size], taken) {
+      any before: Row<T>, found: Row<T>, expected: Row<T>, left: Row<T> {
+        draft.allows(before, found)
+          and can_turn(slots, input_count, expected, left)
+          and match_below(expected.types, found.types, clash.position)
+      }
+    }
+  } by {
+    before = Row { types: guess.types_of(draft.before) }
+    found = Row { types: guess.types_of(draft.after) }
+    prove draft.shows(guess, before, found) and draft.allows(before, found)
+    inputs_reach_clash(slots, cells, taken, clash, guess, found)
+  }
+
+  prove every guess: Guess<T>, before: Row<T>, found: Row<T>, expected: Row<T>, left: Row<T> {
+    if draft.shows(guess, before, found)
+        and can_turn(slots, input_count, expected, left)
+        and match_below(expected.types, found.types, clash.position) {
+      clash.is_between(expected.types, found.types)
+    }
+  } by {
+    inputs_have_clash(draft, slots, cells, taken, clash, guess, found, expected, left)
+  }
+}
