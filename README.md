@@ -64,11 +64,11 @@ A branch or a loop doesn't take a condition by itself, so put a step such as `fl
 - `merge` only accepts branches that change the depth equally, and its result allows exactly what all of them do. It has enough inputs and room for each.
 - `repeat` allows exactly the stacks that the body can leave with the types that it found.
 - A mismatch gives a step's name and index, and two different types. From `compose`, it's the first step that can't run, and from `merge`, the first branch that can't agree with those before it.
-- From `compose`, a mismatch's position is the deepest one that can't fit. Whenever the items under it fit, the step needs the `expected` type there, and the stack has the `found` one.
+- A mismatch's position is the deepest one that can't fit. Whenever the items under it fit, the two types there are its `expected` and `found`, in that order. Its side is `:outputs` only if the step can take its inputs.
 - An `Unbalanced` gives the first branch whose change in depth isn't that of branch 0, or a loop's body whose change isn't 0, with its name and both changes.
 - Those three calls always end, and no index is ever out of range. A depth is checked at run time, and panics if it passes 2^56.
 
 The code is generic, but each proof is checked with a plain variant or Int as the type of types. meaning.stet and slots.stet define their terms.
 
 ## What's only tested
-From `merge` and `repeat`, a mismatch's position and which two types it gives, and the lists from `inputs()` and `outputs()` are compared with a plain checker, on every pair of small steps and on generated programs, including ones whose steps are the results of other calls. Reading and printing the notation, the wording of failures and the speed are tested too.
+The lists from `inputs()` and `outputs()` are compared with a plain checker, on every pair of small steps and on generated programs, including ones whose steps are the results of other calls. Reading and printing the notation, the wording of failures and the speed are tested too.

@@ -122,6 +122,16 @@ pub fn merge<T: Owned + Copy + Equal>(branches: [Step<T>]) -> Effect<T>
       }
   }
 
+  // As in `compose`, the position is the deepest that can't fit, and it has the two types.
+  claim if fails Mismatch(problem) {
+    (any expected: Row<T>, found: Row<T> { problem.arises_in_choice(branches, expected, found) })
+      and every expected: Row<T>, found: Row<T> {
+        if problem.arises_in_choice(branches, expected, found) {
+          problem.is_between(expected, found)
+        }
+      }
+  }
+
   claim (fails NoBranches) == (branches.size == 0)
   claim (fails Unbalanced) == any branch in branches {
     branch.effect.depth_change() != branches[0].effect.depth_change()
@@ -165,9 +175,16 @@ pub fn merge<T: Owned + Copy + Equal>(branches: [Step<T>]) -> Effect<T>
           and every done in branches[..index] { done.effect.allows(before, after) })
     }
 
-    proof allows_something(types)
+    spec earlier = types
+    proof {
+      allows_something(types)
+      runs_at_depth(branch.effect, depths.before, depths.after)
+    }
+
     types.agree_with(branch.effect.slots, branch.effect.input_count()) catch misfit {
-      fail mismatch(branch.name, index, misfit)
+      problem = mismatch(branch.name, index, misfit)
+      proof branch_mismatch_is_exact(branches, earlier, misfit, problem)
+      fail problem
     }
   }
 
@@ -185,15 +202,28 @@ pub fn repeat<T: Owned + Copy + Equal>(body: Step<T>) -> Effect<T> fails Mismatc
       == (before == after and body.effect.allows(before, after))
   }
 
-  claim if fails Mismatch(problem) { problem.is_about([body]) }
+  // The body can leave the stack as it found it, up to the position. Whenever it does, it was given
+  // the expected type there, and leaves the one that's found.
+  claim if fails Mismatch(problem) {
+    problem.is_about([body])
+      and problem.side is :outputs
+      and (any expected: Row<T>, found: Row<T> { problem.arises_in_loop(body, expected, found) })
+      and every expected: Row<T>, found: Row<T> {
+        if problem.arises_in_loop(body, expected, found) { problem.is_between(expected, found) }
+      }
+  }
+
   claim (fails Unbalanced) == (body.effect.depth_change() != 0)
   claim if fails Unbalanced(problem) { problem.is_first_to_differ([body], 0) }
   claim if succeeds { result.depths == body.effect.depths }
 
   check_balance(body, 0, expected: 0)
   var types = Draft<T>.unchanged(body.effect.input_count())
+  spec start = types
   types.agree_with(body.effect.slots, body.effect.input_count()) catch misfit {
-    fail mismatch(body.name, 0, misfit)
+    problem = mismatch(body.name, 0, misfit)
+    proof loop_mismatch_is_exact(body, start, misfit, problem)
+    fail problem
   }
 
   Effect { slots: types.finish(), depths: body.effect.depths }

@@ -106,7 +106,11 @@ pub fn Draft.agree_with(edit self, slots: [Slot<T>], input_count: Size) fails Mi
   proved require points_back(slots)
 
   claim @depth_before() == (old self).depth_before() and @depth_after() == (old self).depth_after()
-  claim if fails misfit { misfit.clash.expected != misfit.clash.found }
+  claim if fails misfit {
+    misfit.clash.expected != misfit.clash.found
+      and (old self).refuses_branch(slots, input_count, misfit)
+  }
+
   claim every before: Row<T>, after: Row<T> {
     (succeeds and @allows(before, after))
       == ((old self).allows(before, after) and can_turn(slots, input_count, before, after))
@@ -116,10 +120,12 @@ pub fn Draft.agree_with(edit self, slots: [Slot<T>], input_count: Size) fails Mi
   proof agreement_is_exact(old self, slots, input_count, cells)
   untouched = @before.size - input_count
   @solver.unify(cells[..input_count], @before[untouched..]) catch clash {
+    proof input_clash_is_exact(old self, slots, input_count, cells, clash)
     fail Misfit { side: :inputs, clash }
   }
 
   @solver.unify(@after, @before[..untouched] + cells[input_count..]) catch clash {
+    proof output_clash_is_exact(old self, slots, input_count, cells, clash)
     fail Misfit { side: :outputs, clash }
   }
 }
@@ -158,6 +164,50 @@ pub spec fn Draft.refuses_step(self, slots: [Slot<T>], input_count: Int, clash: 
         clash.is_between(expected.types, found.types)
       }
     }
+}
+
+// The same, of a stack that the draft can start with, and one that a branch can take.
+spec fn Draft.refuses_inputs(self, slots: [Slot<T>], input_count: Int, clash: Clash<T>) -> Bool {
+  (any found: Row<T>, after: Row<T>, expected: Row<T>, left: Row<T> {
+    @allows(found, after)
+      and can_turn(slots, input_count, expected, left)
+      and match_below(expected.types, found.types, clash.position)
+  })
+    and every found: Row<T>, after: Row<T>, expected: Row<T>, left: Row<T> {
+      if @allows(found, after)
+          and can_turn(slots, input_count, expected, left)
+          and match_below(expected.types, found.types, clash.position) {
+        clash.is_between(expected.types, found.types)
+      }
+    }
+}
+
+// The same, of the stacks that the draft and a branch can leave, if they start with the same one.
+spec fn Draft.refuses_outputs(self, slots: [Slot<T>], input_count: Int, clash: Clash<T>) -> Bool {
+  (any before: Row<T>, expected: Row<T>, found: Row<T> {
+    @allows(before, expected)
+      and can_turn(slots, input_count, before, found)
+      and match_below(expected.types, found.types, clash.position)
+  })
+    and every before: Row<T>, expected: Row<T>, found: Row<T> {
+      if @allows(before, expected)
+          and can_turn(slots, input_count, before, found)
+          and match_below(expected.types, found.types, clash.position) {
+        clash.is_between(expected.types, found.types)
+      }
+    }
+}
+
+pub spec fn Draft.refuses_branch(
+  self,
+  slots: [Slot<T>],
+  input_count: Int,
+  misfit: Misfit<T>,
+) -> Bool {
+  match misfit.side {
+    :inputs => @refuses_inputs(slots, input_count, misfit.clash)
+    :outputs => @refuses_outputs(slots, input_count, misfit.clash)
+  }
 }
 
 spec fn Draft.shows(self, guess: Guess<T>, before: Row<T>, after: Row<T>) -> Bool {

@@ -96,6 +96,38 @@ spec fn Mismatch.arises_in_sequence<T: Owned + Copy + Equal>(
     }
 }
 
+// The same, of a branch. Among its inputs, the earlier branches can start with `found`, and it can
+// take `expected`. Among its outputs, they leave `expected` where it leaves `found`.
+spec fn Mismatch.arises_in_choice<T: Owned + Copy + Equal>(
+  self,
+  branches: [Step<T>],
+  expected: Row<T>,
+  found: Row<T>,
+) -> Bool {
+  0 < @index < branches.size
+    and match_below(expected.types, found.types, @position)
+    and match @side {
+      :inputs => is_deep_enough(found, branches)
+        and (any after: Row<T> { all_allow(branches[..@index], found, after) })
+        and any left: Row<T> { branches[@index].effect.allows(expected, left) }
+      :outputs => any before: Row<T> {
+        is_deep_enough(before, branches)
+          and all_allow(branches[..@index], before, expected)
+          and branches[@index].effect.allows(before, found)
+      }
+    }
+}
+
+// The same, of a loop's body, which is given `expected` and leaves `found`.
+spec fn Mismatch.arises_in_loop<T: Owned + Copy + Equal>(
+  self,
+  body: Step<T>,
+  expected: Row<T>,
+  found: Row<T>,
+) -> Bool {
+  match_below(expected.types, found.types, @position) and body.effect.allows(expected, found)
+}
+
 // Whether two stacks have the mismatch's types at its position.
 spec fn Mismatch.is_between<T: Owned + Copy + Equal>(
   self,

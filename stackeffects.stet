@@ -7,7 +7,7 @@ pub module
 
 must only panic explicitly
 
-part combining, laws, meaning, notation, problems, proofs/grouping, proofs/runs
+part combining, laws, meaning, notation, problems, proofs/grouping, proofs/mismatches, proofs/runs
 
 import ./depths { Depths }
 import ./draft { Draft, Misfit, allows_something }

@@ -119,3 +119,126 @@ proof fn step_clash_is_exact<T: Owned + Copy + Equal>(
     inputs_have_clash(draft, slots, cells, taken, clash, guess, found, expected, left)
   }
 }
+
+proof fn input_clash_is_exact<T: Owned + Copy + Equal>(
+  draft: Draft<T>,
+  slots: [Slot<T>],
+  input_count: Int,
+  cells: [Cell],
+  clash: Clash<T>,
+) {
+  require draft.are_new(cells, slots, input_count),
+    clash.position < input_count <= draft.before.size
+  require draft.inputs_clash(slots, cells, draft.before[draft.before.size - input_count..], clash)
+
+  claim draft.refuses_inputs(slots, input_count, clash)
+
+  taken = draft.before[draft.before.size - input_count..]
+  prove every guess: Guess<T> {
+    if draft.admits(guess, slots, cells) and guess.reaches(clash, cells[..taken.size], taken) {
+      any found: Row<T>, after: Row<T>, expected: Row<T>, left: Row<T> {
+        draft.allows(found, after)
+          and can_turn(slots, input_count, expected, left)
+          and match_below(expected.types, found.types, clash.position)
+      }
+    }
+  } by {
+    found = Row { types: guess.types_of(draft.before) }
+    after = Row { types: guess.types_of(draft.after) }
+    prove draft.shows(guess, found, after) and draft.allows(found, after)
+    inputs_reach_clash(slots, cells, taken, clash, guess, found)
+  }
+
+  prove every guess: Guess<T>, found: Row<T>, after: Row<T>, expected: Row<T>, left: Row<T> {
+    if draft.shows(guess, found, after)
+        and can_turn(slots, input_count, expected, left)
+        and match_below(expected.types, found.types, clash.position) {
+      clash.is_between(expected.types, found.types)
+    }
+  } by {
+    inputs_have_clash(draft, slots, cells, taken, clash, guess, found, expected, left)
+  }
+}
+
+// The cells of the stack that a branch leaves.
+spec fn Draft.left_by(self, input_count: Int, cells: [Cell]) -> [Cell] {
+  require 0 <= input_count <= min(cells.size, @before.size)
+
+  @before[..@before.size - input_count] + cells[input_count..]
+}
+
+// Whether a guess lets a branch take its inputs, and reaches a clash in what it leaves.
+spec fn Draft.reaches_outputs(
+  self,
+  guess: Guess<T>,
+  slots: [Slot<T>],
+  input_count: Int,
+  cells: [Cell],
+  clash: Clash<T>,
+) -> Bool {
+  0 <= input_count <= min(cells.size, @before.size)
+    and @admits(guess, slots, cells)
+    and guess.types_of(cells[..input_count])
+      == guess.types_of(@before[@before.size - input_count..])
+    and guess.reaches(clash, @after, @left_by(input_count, cells))
+}
+
+proof fn output_clash_is_exact<T: Owned + Copy + Equal>(
+  draft: Draft<T>,
+  slots: [Slot<T>],
+  input_count: Int,
+  cells: [Cell],
+  clash: Clash<T>,
+) {
+  require draft.are_new(cells, slots, input_count), input_count <= draft.before.size
+  require any guess: Guess<T> {
+    draft.reaches_outputs(guess, slots, input_count, cells, clash)
+  }
+
+  require every guess: Guess<T> {
+    if draft.reaches_outputs(guess, slots, input_count, cells, clash) {
+      clash.is_between(
+        guess.types_of(draft.after),
+        guess.types_of(draft.left_by(input_count, cells)),
+      )
+    }
+  }
+
+  claim draft.refuses_outputs(slots, input_count, clash)
+
+  leaves = draft.left_by(input_count, cells)
+  prove every guess: Guess<T> {
+    if draft.reaches_outputs(guess, slots, input_count, cells, clash) {
+      any before: Row<T>, expected: Row<T>, found: Row<T> {
+        draft.allows(before, expected)
+          and can_turn(slots, input_count, before, found)
+          and match_below(expected.types, found.types, clash.position)
+      }
+    }
+  } by {
+    before = Row { types: guess.types_of(draft.before) }
+    expected = Row { types: guess.types_of(draft.after) }
+    found = Row { types: guess.types_of(leaves) }
+    prove draft.shows(guess, before, expected) and draft.allows(before, expected)
+    prove before.top(input_count) + found.top(slots.size - input_count) == guess.types_of(cells)
+    prove can_turn(slots, input_count, before, found)
+    prove match_below(expected.types, found.types, clash.position)
+  }
+
+  prove every guess: Guess<T>, before: Row<T>, expected: Row<T>, found: Row<T> {
+    if draft.shows(guess, before, expected)
+        and can_turn(slots, input_count, before, found)
+        and match_below(expected.types, found.types, clash.position) {
+      clash.is_between(expected.types, found.types)
+    }
+  } by {
+    types = before.top(input_count) + found.top(slots.size - input_count)
+    longer = draft.extended(guess, types)
+    extending_keeps(draft, guess, types, cells)
+    prove longer.types_of(cells[..input_count]) == before.top(input_count)
+    prove longer.types_of(draft.before[draft.before.size - input_count..])
+      == before.top(input_count)
+    prove longer.types_of(leaves) == found.top(leaves.size)
+    prove draft.reaches_outputs(longer, slots, input_count, cells, clash)
+  }
+}
