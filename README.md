@@ -60,7 +60,8 @@ A branch or a loop doesn't take a condition by itself, so put a step such as `fl
 - `compose` accepts just the steps that can run one after another, and its result allows exactly the stacks that they can take and leave.
 - With the inputs that it reports, the stack never runs out and never passes the greatest depth. Neither number is larger than it has to be.
 - Composition is associative. Replacing any stretch of steps with its composition gives an equal effect, or both are refused.
-- Two effects from `Effect.new` are equal exactly when they differ only in placeholder names.
+- `inputs()` and `outputs()` describe exactly the stacks that an effect allows, and name its placeholders in order, with no name used for two. From `Effect.new`, they're the items that you gave, apart from those names.
+- Two effects from `Effect.new` are equal exactly when they differ only in placeholder names. Any two effects are equal exactly when their `inputs()`, `outputs()` and greatest depths are.
 - `merge` only accepts branches that change the depth equally, and its result allows exactly what all of them do. It has enough inputs and room for each.
 - `repeat` allows exactly the stacks that the body can leave with the types that it found.
 - A mismatch gives a step's name and index, and two different types. From `compose`, it's the first step that can't run, and from `merge`, the first branch that can't agree with those before it.
@@ -71,4 +72,4 @@ A branch or a loop doesn't take a condition by itself, so put a step such as `fl
 The code is generic, but each proof is checked with a plain variant or Int as the type of types. meaning.stet and slots.stet define their terms.
 
 ## What's only tested
-The lists from `inputs()` and `outputs()` are compared with a plain checker, on every pair of small steps and on generated programs, including ones whose steps are the results of other calls. Reading and printing the notation, the wording of failures and the speed are tested too.
+Every answer of `compose`, `merge` and `repeat` is also compared with a plain checker, on every pair of small steps and on generated programs, including ones whose steps are the results of other calls. Reading and printing the notation, the wording of failures and the speed are tested too.

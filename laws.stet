@@ -21,6 +21,57 @@ pub proof fn names_are_ignored<T: Owned + Copy + Equal>(
   }
 }
 
+// An effect allows just the stacks that its listed items describe. So what's claimed of the stacks
+// that a result allows is true of its `inputs` and `outputs`.
+pub proof fn listed_items_are_exact<T: Owned + Copy + Equal>(effect: Effect<T>) {
+  claim if effect.inputs() returns inputs and effect.outputs() returns outputs {
+    every before: Row<T>, after: Row<T> {
+      effect.allows(before, after) == items_allow(inputs, outputs, before, after)
+    }
+  }
+
+  if effect.inputs() returns inputs and effect.outputs() returns outputs {
+    listing_is_exact(effect.slots, inputs + outputs)
+    items_mean_the_same(effect, inputs, outputs)
+  }
+}
+
+// A new effect lists the items that it was given, apart from their placeholders' names.
+pub proof fn items_read_back<T: Owned + Copy + Equal>(inputs: [Item<T>], outputs: [Item<T>]) {
+  claim if Effect.new(inputs, outputs) returns effect
+      and effect.inputs() returns taken
+      and effect.outputs() returns left {
+    taken.size == inputs.size and differ_only_in_names(inputs + outputs, taken + left)
+  }
+
+  if Effect.new(inputs, outputs) returns effect
+      and effect.inputs() returns taken
+      and effect.outputs() returns left {
+    listing_is_exact(effect.slots, taken + left)
+  }
+}
+
+// However two effects were made, `==` compares just what a caller can read from them.
+pub proof fn equality_is_as_listed<T: Owned + Copy + Equal>(first: Effect<T>, second: Effect<T>) {
+  claim if first.inputs() returns inputs
+      and first.outputs() returns outputs
+      and second.inputs() returns other_inputs
+      and second.outputs() returns other_outputs {
+    (first == second)
+      == (inputs == other_inputs
+        and outputs == other_outputs
+        and first.greatest_depth() == second.greatest_depth())
+  }
+
+  if first.inputs() returns inputs
+      and first.outputs() returns outputs
+      and second.inputs() returns other_inputs
+      and second.outputs() returns other_outputs {
+    listing_is_exact(first.slots, inputs + outputs)
+    listing_is_exact(second.slots, other_inputs + other_outputs)
+  }
+}
+
 // Composition is associative: any stretch of steps can be replaced with its own composition.
 pub proof fn grouping_is_ignored<T: Owned + Copy + Equal>(
   steps: [Step<T>],

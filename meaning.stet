@@ -34,6 +34,52 @@ spec fn Effect.allows(self, before: Row<T>, after: Row<T>) -> Bool {
   can_turn(@slots, @depths.before, before, after)
 }
 
+// The same as `allows`, in terms of the items that a caller sees. The stacks have each known type,
+// and one type wherever a placeholder is repeated.
+spec fn items_allow<T: Owned + Equal>(
+  inputs: [Item<T>],
+  outputs: [Item<T>],
+  before: Row<T>,
+  after: Row<T>,
+) -> Bool {
+  differ_only_on_top(before, inputs.size, after, outputs.size)
+    and is_filled_by(inputs + outputs, before.top(inputs.size) + after.top(outputs.size))
+}
+
+spec fn is_filled_by<T: Owned + Equal>(items: [Item<T>], types: [Slot<T>]) -> Bool {
+  types.size == items.size
+    and (every at, item in items {
+      if item is :known(kind) { types[at] is :known(same) and same == kind }
+    })
+    and every i in 0..items.size, j in 0..items.size {
+      if items[i] == items[j] { types[i] == types[j] }
+    }
+}
+
+// Whether an item has a slot's type, or else is named for how many placeholders appear before its
+// own.
+spec fn is_listed_as<T: Owned + Equal>(slots: [Slot<T>], at: Int, item: Item<T>) -> Bool {
+  0 <= at < slots.size and match slots[at] {
+    :known(kind) => item is :known(same) and same == kind
+    :like(first) =>
+      item is :placeholder(name) and name.bytes == nth_name(placeholders_before(slots, first))
+  }
+}
+
+spec fn placeholders_before<T: Owned>(slots: [Slot<T>], end: Int) -> Int {
+  claim 0 <= result <= max(end, 0)
+
+  if end <= 0 { return 0 }
+  is_new = slots.get(end - 1) is some(:like(first)) and first == end - 1
+  placeholders_before(slots, end - 1) + if is_new { 1 } else { 0 }
+}
+
+spec fn nth_name(number: Int) -> [u8] {
+  require number >= 0
+
+  [u8('a' + number % 26)] + if number < 26 { [] } else { decimal(number / 26) }
+}
+
 // The stack before each step, and then the stack at the end.
 spec data Trace<T: Owned + Copy + Equal> { stacks: List<Row<T>> }
 

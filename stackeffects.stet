@@ -7,7 +7,15 @@ pub module
 
 must only panic explicitly
 
-part combining, laws, meaning, notation, problems, proofs/grouping, proofs/mismatches, proofs/runs
+part combining
+part laws
+part meaning
+part notation
+part problems
+part proofs/grouping
+part proofs/mismatches
+part proofs/names
+part proofs/runs
 
 import ./depths { Depths }
 import ./draft { Draft, Misfit, allows_something }
@@ -40,10 +48,19 @@ pub fn Effect.new(inputs: [Item<T>], outputs: [Item<T>]) -> Effect<T> {
 
 // The items that have to be on the stack. Placeholders are named a, b, c and so on, in the order
 // in which they first appear.
-pub fn Effect.inputs(self) -> List<Item<T>> { with_names(@slots[..@input_count()]) }
+pub fn Effect.inputs(self) -> List<Item<T>> {
+  claim result.size == @input_count()
+  claim every at, item in result { is_listed_as(@slots, at, item) }
+
+  proof later_slots_are_ignored(@slots, @input_count())
+  with_names(@slots[..@input_count()])
+}
 
 // The items that are left in place of the inputs. Placeholders have the names that `inputs` uses.
 pub fn Effect.outputs(self) -> List<Item<T>> {
+  claim result.size == @output_count()
+  claim every at, item in result { is_listed_as(@slots, @input_count() + at, item) }
+
   var items = with_names(@slots)
   items.split_off(@input_count())
 }
@@ -83,9 +100,16 @@ fn without_names<T: Owned + Copy + Equal>(items: [Item<T>]) -> List<Slot<T>> {
   slots
 }
 
-fn with_names<T: Owned + Copy>(slots: [Slot<T>]) -> List<Item<T>> {
+fn with_names<T: Owned + Copy + Equal>(slots: [Slot<T>]) -> List<Item<T>> {
+  proved require is_canonical(slots)
+
+  claim result.size == slots.size and every at, item in result { is_listed_as(slots, at, item) }
+
   var items = List<Item<T>>(), name_count = 0
   for at, slot in slots {
+    invariant name_count == placeholders_before(slots, at)
+    invariant every done, item in items { is_listed_as(slots, done, item) }
+
     match slot {
       :known(kind) => items.push(:known(kind))
       :like(first) if first < at => items.push(items[first])
@@ -101,6 +125,8 @@ fn with_names<T: Owned + Copy>(slots: [Slot<T>]) -> List<Item<T>> {
 
 // The names run from a to z, then from a1 to z1, and so on.
 fn placeholder_name(number: Size) -> Text {
+  claim result.bytes == nth_name(number)
+
   letter = Char('a' + u8(number % 26))
   if number < 26 { "{letter}" } else { "{letter}{number / 26}" }
 }
