@@ -63,7 +63,8 @@ A branch or a loop doesn't take a condition by itself, so put a step such as `fl
 - `inputs()` and `outputs()` describe exactly the stacks that an effect allows, and name its placeholders in order, with no name used for two. From `Effect.new`, they're the items that you gave, apart from those names.
 - Two effects from `Effect.new` are equal exactly when they differ only in placeholder names. Any two effects are equal exactly when their `inputs()`, `outputs()` and greatest depths are.
 - `merge` only accepts branches that change the depth equally, and its result allows exactly what all of them do. It has enough inputs and room for each.
-- `repeat` allows exactly the stacks that the body can leave with the types that it found.
+- `repeat` allows exactly the stacks that every number of passes, including none, can take and leave. Those are the ones that the body can leave with the types that it found.
+- If `repeat` accepts a body, `compose` accepts any number of copies of it. One or more need just the loop's inputs, and reach just its greatest depth.
 - A mismatch gives a step's name and index, and two different types. From `compose`, it's the first step that can't run, and from `merge`, the first branch that can't agree with those before it.
 - A mismatch's position is the deepest one that can't fit. Whenever the items under it fit, the two types there are its `expected` and `found`, in that order. Its side is `:outputs` only if the step can take its inputs.
 - An `Unbalanced` gives the first branch whose change in depth isn't that of branch 0, or a loop's body whose change isn't 0, with its name and both changes.

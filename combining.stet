@@ -202,6 +202,11 @@ pub fn repeat<T: Owned + Copy + Equal>(body: Step<T>) -> Effect<T> fails Mismatc
       == (before == after and body.effect.allows(before, after))
   }
 
+  // Those are the stacks that it can take and leave however many passes there are.
+  claim every before: Row<T>, after: Row<T> {
+    (succeeds and result.allows(before, after)) == can_always_repeat(body, before, after)
+  }
+
   // The body can leave the stack as it found it, up to the position. Whenever it does, it was given
   // the expected type there, and leaves the one that's found.
   claim if fails Mismatch(problem) {
@@ -217,6 +222,7 @@ pub fn repeat<T: Owned + Copy + Equal>(body: Step<T>) -> Effect<T> fails Mismatc
   claim if fails Unbalanced(problem) { problem.is_first_to_differ([body], 0) }
   claim if succeeds { result.depths == body.effect.depths }
 
+  proof repeating_is_exact(body)
   check_balance(body, 0, expected: 0)
   var types = Draft<T>.unchanged(body.effect.input_count())
   spec start = types

@@ -106,3 +106,27 @@ pub proof fn refusal_spreads<T: Owned + Copy + Equal>(steps: [Step<T>], from: Si
     run_splits_in_three(steps, from, to, effect.own_inputs(), effect.own_outputs())
   }
 }
+
+// If a loop is accepted, so is any number of passes written out in a row. They can do all that the
+// loop does, and one or more of them need just the loop's inputs and reach just its greatest depth.
+pub proof fn loops_unroll<T: Owned + Copy + Equal>(body: Step<T>, passes: [Step<T>]) {
+  require are_passes_of(passes, body)
+
+  claim if repeat(body) returns looped and outcome(passes) returns composed {
+    composed is some(unrolled)
+      and (passes.size == 0 or unrolled.depths == looped.depths)
+      and every before: Row<T>, after: Row<T> {
+        if looped.allows(before, after) { unrolled.allows(before, after) }
+      }
+  }
+
+  if repeat(body) returns looped {
+    allows_itself(looped)
+    passes_keep_depths(body, passes)
+    prove every before: Row<T>, after: Row<T> {
+      if looped.allows(before, after) { can_run(passes, before, after) }
+    } by {
+      passes_run(body, passes, before)
+    }
+  }
+}

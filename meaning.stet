@@ -97,6 +97,26 @@ spec fn can_run<T: Owned + Copy + Equal>(steps: [Step<T>], before: Row<T>, after
   any trace: Trace<T> { trace.follows(steps, before, after) }
 }
 
+// Some steps, of any number.
+spec data Sequence<T: Owned + Copy + Equal> { steps: List<Step<T>> }
+
+spec fn are_passes_of<T: Owned + Copy + Equal>(steps: [Step<T>], body: Step<T>) -> Bool {
+  every step in steps { step.effect == body.effect }
+}
+
+// Whether every number of passes, including none, can turn one whole stack into another.
+spec fn can_always_repeat<T: Owned + Copy + Equal>(
+  body: Step<T>,
+  before: Row<T>,
+  after: Row<T>,
+) -> Bool {
+  opaque
+
+  every passes: Sequence<T> {
+    if are_passes_of(passes.steps, body) { can_run(passes.steps, before, after) }
+  }
+}
+
 spec fn all_allow<T: Owned + Copy + Equal>(
   branches: [Step<T>],
   before: Row<T>,

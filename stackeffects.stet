@@ -13,6 +13,7 @@ part meaning
 part notation
 part problems
 part proofs/grouping
+part proofs/loops
 part proofs/mismatches
 part proofs/names
 part proofs/runs
