@@ -5,7 +5,11 @@ part of stackeffects
 // An effect, with the name that a failure calls it by.
 pub data Step<T: Owned + Copy + Equal> { name: Text, effect: Effect<T> }
 
-pub fn Effect.named(take self, name: Str) -> Step<T> { Step { name, effect: self } }
+pub fn Effect.named(take self, name: Str) -> Step<T> {
+  claim result.name == name and result.effect == self
+
+  Step { name, effect: self }
+}
 
 // Returns the effect of taking the steps in order, or fails at the first one that doesn't fit.
 pub fn compose<T: Owned + Copy + Equal>(steps: [Step<T>]) -> Effect<T> fails Mismatch<T> {
@@ -28,6 +32,14 @@ pub fn compose<T: Owned + Copy + Equal>(steps: [Step<T>]) -> Effect<T> fails Mis
     every at, step in steps {
       step.effect.input_count() <= result.input_count() + total_change(steps[..at])
         and result.input_count() + total_change(steps[..=at]) <= result.greatest_depth()
+    }
+  }
+
+  // That includes the middle of a step that was itself made of several.
+  claim if succeeds {
+    every at, step in steps {
+      step.effect.peak_from(result.input_count() + total_change(steps[..at]))
+        <= result.greatest_depth()
     }
   }
 
@@ -150,6 +162,12 @@ pub fn merge<T: Owned + Copy + Equal>(branches: [Step<T>]) -> Effect<T>
     })
       and (any branch in branches { branch.effect.input_count() == result.input_count() })
       and any branch in branches { branch.effect.depths.rise() == result.depths.rise() }
+  }
+
+  claim if succeeds {
+    every branch in branches {
+      branch.effect.peak_from(result.input_count()) <= result.greatest_depth()
+    }
   }
 
   first = branches.first() else fail NoBranches {}

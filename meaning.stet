@@ -207,6 +207,9 @@ spec fn total_change<T: Owned + Copy + Equal>(steps: [Step<T>]) -> Int {
   steps.sum(step => step.effect.depth_change())
 }
 
+// How deep the stack gets during an effect that starts at the given depth.
+spec fn Effect.peak_from(self, depth: Int) -> Int { depth - @input_count() + @greatest_depth() }
+
 // The fewest items that a stack can start with, and never run out.
 spec fn depth_needed<T: Owned + Copy + Equal>(steps: [Step<T>]) -> Int {
   claim result >= 0 and result + total_change(steps) >= 0

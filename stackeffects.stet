@@ -72,10 +72,18 @@ pub fn Effect.input_count(self) -> Size { @depths.before }
 pub fn Effect.output_count(self) -> Size { @depths.after }
 
 // How much deeper the stack is afterward. It's negative if the stack is shallower.
-pub fn Effect.depth_change(self) -> Int { @depths.change() }
+pub fn Effect.depth_change(self) -> Int {
+  claim result == @output_count() - @input_count()
+
+  @depths.change()
+}
 
 // The most items that are ever on a stack that starts with just the inputs.
-pub fn Effect.greatest_depth(self) -> Size { @depths.greatest }
+pub fn Effect.greatest_depth(self) -> Size {
+  claim result >= @input_count() and result >= @output_count()
+
+  @depths.greatest
+}
 
 fn without_names<T: Owned + Copy + Equal>(items: [Item<T>]) -> List<Slot<T>> {
   claim stands_for(result, items) and is_canonical(result)
