@@ -21,3 +21,5 @@
 - Composing no steps gives `( -- )`.
 - A printed effect doesn't show its greatest depth, so one that's read back is only as deep as its inputs or its outputs.
 - In the notation, the parentheses are optional, and `--` needs white space between it and an item.
+- A `(` at the very start and a `)` at the very end are read as the effect's own. So if both its first and last types have parentheses there, write the outer pair too, as in `( (a,b) -- (b,a) )`.
+- Words are case-sensitive, and a `'` by itself is looked up as a type.

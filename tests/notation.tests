@@ -1,4 +1,4 @@
-import ../stackeffects { Effect }
+import ../stackeffects { Effect, Item }
 import ./helpers { Kind, Shape, effect_of, parsed }
 
 test "an effect is read with or without parentheses, however it's spaced" {
@@ -23,6 +23,38 @@ expect "{parsed("'top 'next flag -- 'next text 'new")}" == "( 'a 'b flag -- 'b t
 test "a printed effect reads back the same" (shape: Shape) {
   effect = effect_of(shape)
   expect parsed("{effect}") == effect
+}
+
+// Here every word names a type, so a word that's misread gives a wrong effect and not a failure.
+fn parsed_freely(text: Str) -> Effect<Text> { Effect.parse(text, word => some(Text(word))) }
+
+const odd_words: List<(Text, Item<Text>)> = [
+  ("int", :known("int")),
+  ("Int", :known("Int")),
+  ("a'", :known("a'")),
+  ("'", :known("'")),
+  ("---", :known("---")),
+  ("(int,int)", :known("(int,int)")),
+  ("größe", :known("größe")),
+  ("'a", :placeholder("a")),
+  ("'A", :placeholder("A")),
+  ("'a'", :placeholder("a'")),
+  ("''a", :placeholder("'a")),
+  ("'--", :placeholder("--")),
+]
+
+test "a word is read just as it's spelled, and is printed so that it reads back" {
+  (taken, input) = odd_words[each(0..odd_words.size)]
+  (left, output) = odd_words[each(0..odd_words.size)]
+  effect = Effect<Text>.new([input], [output])
+  expect parsed_freely("( {taken} -- {left} )") == effect
+  expect parsed_freely("{effect}") == effect
+}
+
+test "only a parenthesis at each end is taken for the effect's own" {
+  expect parsed_freely("(a,b) -- a") == Effect<Text>.new([:known("(a,b)")], [:known("a")])
+  expect parsed_freely("a -- f(a)") == Effect<Text>.new([:known("a")], [:known("f(a)")])
+  expect parsed_freely("((a) -- (b))") == Effect<Text>.new([:known("(a)")], [:known("(b)")])
 }
 
 fn complaint_about(text: Str) -> Text {
