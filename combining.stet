@@ -164,6 +164,7 @@ pub fn merge<T: Owned + Copy + Equal>(branches: [Step<T>]) -> Effect<T>
       and any branch in branches { branch.effect.depths.rise() == result.depths.rise() }
   }
 
+  // Whichever branch is taken, the stack never outgrows what's reported.
   claim if succeeds {
     every branch in branches {
       branch.effect.peak_from(result.input_count()) <= result.greatest_depth()
@@ -194,11 +195,7 @@ pub fn merge<T: Owned + Copy + Equal>(branches: [Step<T>]) -> Effect<T>
     }
 
     spec earlier = types
-    proof {
-      allows_something(types)
-      runs_at_depth(branch.effect, depths.before, depths.after)
-    }
-
+    proof runs_at_depth(branch.effect, depths.before, depths.after)
     types.agree_with(branch.effect.slots, branch.effect.input_count()) catch misfit {
       problem = mismatch(branch.name, index, misfit)
       proof branch_mismatch_is_exact(branches, earlier, misfit, problem)

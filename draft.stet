@@ -149,8 +149,8 @@ pub spec fn Draft.allows(self, before: Row<T>, after: Row<T>) -> Bool {
   any guess: Guess<T> { @shows(guess, before, after) }
 }
 
-// Whether the clash is where a stack that the steps so far can leave parts from one that the next
-// step can take.
+// Whether a stack that the steps so far can leave matches one that the next step can take, up to
+// the clash, and all such stacks have the clash's types.
 pub spec fn Draft.refuses_step(self, slots: [Slot<T>], input_count: Int, clash: Clash<T>) -> Bool {
   (any before: Row<T>, found: Row<T>, expected: Row<T>, left: Row<T> {
     @allows(before, found)

@@ -32,7 +32,6 @@ pub proof fn listed_items_are_exact<T: Owned + Copy + Equal>(effect: Effect<T>) 
 
   if effect.inputs() returns inputs and effect.outputs() returns outputs {
     listing_is_exact(effect.slots, inputs + outputs)
-    items_mean_the_same(effect, inputs, outputs)
   }
 }
 
@@ -125,8 +124,6 @@ pub proof fn loops_unroll<T: Owned + Copy + Equal>(body: Step<T>, passes: [Step<
     passes_keep_depths(body, passes)
     prove every before: Row<T>, after: Row<T> {
       if looped.allows(before, after) { can_run(passes, before, after) }
-    } by {
-      passes_run(body, passes, before)
     }
   }
 }

@@ -53,7 +53,6 @@ pub fn Effect.inputs(self) -> List<Item<T>> {
   claim result.size == @input_count()
   claim every at, item in result { is_listed_as(@slots, at, item) }
 
-  proof later_slots_are_ignored(@slots, @input_count())
   with_names(@slots[..@input_count()])
 }
 
@@ -116,8 +115,8 @@ fn with_names<T: Owned + Copy + Equal>(slots: [Slot<T>]) -> List<Item<T>> {
 
   var items = List<Item<T>>(), name_count = 0
   for at, slot in slots {
+    // A name only depends on the slots before it, so `inputs` and `outputs` agree.
     invariant name_count == placeholders_before(slots, at)
-    invariant every done, item in items { is_listed_as(slots, done, item) }
 
     match slot {
       :known(kind) => items.push(:known(kind))

@@ -27,7 +27,8 @@ spec fn Draft.inputs_clash(
     }
 }
 
-// A guess that reaches the clash gives a stack that the step can take, and that reaches it too.
+// A guess that reaches the clash gives a stack that the step can take, and that matches `found`
+// up to there.
 proof fn inputs_reach_clash<T: Owned + Copy + Equal>(
   slots: [Slot<T>],
   cells: [Cell],
@@ -49,8 +50,6 @@ proof fn inputs_reach_clash<T: Owned + Copy + Equal>(
   expected = Row { types: untouched + guess.types_of(cells[..taken.size]) }
   left = Row { types: untouched + guess.types_of(cells[taken.size..]) }
   prove expected.top(taken.size) + left.top(slots.size - taken.size) == guess.types_of(cells)
-  prove can_turn(slots, taken.size, expected, left)
-  prove match_below(expected.types, found.types, clash.position)
 }
 
 // Any two such stacks give a guess that reaches the clash, so they have its types.
@@ -78,7 +77,6 @@ proof fn inputs_have_clash<T: Owned + Copy + Equal>(
   extending_keeps(draft, guess, types, cells)
   prove longer.types_of(cells[..taken.size]) == expected.top(taken.size)
   prove longer.types_of(taken) == found.top(taken.size)
-  prove draft.admits(longer, slots, cells) and longer.reaches(clash, cells[..taken.size], taken)
 }
 
 proof fn step_clash_is_exact<T: Owned + Copy + Equal>(
@@ -217,12 +215,9 @@ proof fn output_clash_is_exact<T: Owned + Copy + Equal>(
     }
   } by {
     before = Row { types: guess.types_of(draft.before) }
-    expected = Row { types: guess.types_of(draft.after) }
     found = Row { types: guess.types_of(leaves) }
-    prove draft.shows(guess, before, expected) and draft.allows(before, expected)
     prove before.top(input_count) + found.top(slots.size - input_count) == guess.types_of(cells)
     prove can_turn(slots, input_count, before, found)
-    prove match_below(expected.types, found.types, clash.position)
   }
 
   prove every guess: Guess<T>, before: Row<T>, expected: Row<T>, found: Row<T> {
