@@ -58,9 +58,9 @@ A branch or a loop doesn't take a condition by itself, so put a step such as `fl
 
 ## What's proved
 - `compose` accepts just the steps that can run one after another, and its result allows exactly the stacks that they can take and leave.
-- With the inputs that it reports, the stack never runs out and never passes the greatest depth. Neither number is larger than it has to be.
+- With the inputs that it reports, the stack never runs out and never passes the greatest depth, even in the middle of a step that was made of several. Neither number is larger than it has to be.
 - Composition is associative. Replacing any stretch of steps with its composition gives an equal effect, or both are refused.
-- `inputs()` and `outputs()` describe exactly the stacks that an effect allows, and name its placeholders in order, with no name used for two. From `Effect.new`, they're the items that you gave, apart from those names.
+- `inputs()` and `outputs()` describe exactly the stacks that an effect allows, and name its placeholders in order, each with a name of its own. From `Effect.new`, they're the items that you gave, apart from those names.
 - Two effects from `Effect.new` are equal exactly when they differ only in placeholder names. Any two effects are equal exactly when their `inputs()`, `outputs()` and greatest depths are.
 - `merge` only accepts branches that change the depth equally, and its result allows exactly what all of them do. It has enough inputs and room for each.
 - `repeat` allows exactly the stacks that every number of passes, including none, can take and leave. Those are the ones that the body can leave with the types that it found.
@@ -70,7 +70,16 @@ A branch or a loop doesn't take a condition by itself, so put a step such as `fl
 - An `Unbalanced` gives the first branch whose change in depth isn't that of branch 0, or a loop's body whose change isn't 0, with its name and both changes.
 - Those three calls always end, and no index is ever out of range. A depth is checked at run time, and panics if it passes 2^56.
 
-The code is generic, but each proof is checked with a plain variant or Int as the type of types. meaning.stet and slots.stet define their terms.
+## Where the proofs stop
+- The code is generic, but each proof is checked with a plain variant, Int or Text as the type of types. Your own type's values have to equal themselves, which a float's NaN doesn't.
+- Each step is taken at its word. Nothing checks that your operation does what its effect says.
+- "Allows" and "can run" are about some choice of types. An output such as the one in `( -- 'a )` counts as having whichever type is needed.
+- They end at `Effect.new` and at the values that the calls return, so they don't cover text.
+
+meaning.stet and slots.stet define the claims' terms, and laws.stet has the claims that compare several calls.
 
 ## What's only tested
-Every answer of `compose`, `merge` and `repeat` is also compared with a plain checker, on every pair of small steps and on generated programs, including ones whose steps are the results of other calls. Reading and printing the notation, the wording of failures and the speed are tested too.
+- Reading and printing the notation, and the wording of failures.
+- Speed. test/large.stet checks the answers for programs of up to a million steps, which would take hours if a step cost as much as the stack is deep. It has no time limit of its own, so it wouldn't notice a small slowdown.
+
+In case a claim says the wrong thing, the answers of `compose`, `merge` and `repeat` are also compared with a plain checker. It's given every pair of small steps, generated programs, and nested ones whose steps are the results of other calls.
