@@ -6,6 +6,13 @@ test "an effect is read with or without parentheses, however it's spaced" {
   expect parsed(text) == Effect<Kind>.new([:placeholder("x"), :known(:int)], [:placeholder("x")])
 }
 
+test "any kind of white space keeps items apart" {
+  space = each("\u{a0}", "\u{b}", "\u{85}", "\u{2009}", "\u{2028}", "\u{3000}")
+  text = each("'x int -- 'x", " ( 'x int -- 'x ) ")
+  expect parsed(text.replace("'x int", "'x{space}int")) == parsed(text)
+  expect parsed(text.replace(" ", space)) == parsed(text)
+}
+
 expect parsed("--") == Effect<Kind>.new([], [])
 expect parsed("'int -- int") == Effect<Kind>.new([:placeholder("a")], [:known(:int)])
 
