@@ -19,7 +19,7 @@ NotationError is Shown {
 // Reads an effect, with or without its parentheses. A word that starts with ' is a placeholder,
 // and `type_named` looks up the others, so that a misspelled type can't pass for a placeholder.
 pub fn Effect.parse(text: Str, type_named: fn(Str) -> T?) -> Effect<T> fails NotationError {
-  words = without_parentheses(text.trim()).words().list()
+  words = unicode.words(without_parentheses(unicode.trim(text)))
   middle = words.find(separator) else fail :no_separator
   if words[middle + 1..].has(separator) { fail :second_separator }
   inputs = parse_items(words[..middle], type_named)

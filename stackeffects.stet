@@ -18,6 +18,7 @@ part proofs/mismatches
 part proofs/names
 part proofs/runs
 
+import unicode
 import ./depths { Depths }
 import ./draft { Draft, Misfit, allows_something }
 import ./slots { Row, Slot, can_turn, differ_only_on_top, fits, has_at, is_canonical, match_below }
