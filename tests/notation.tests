@@ -24,6 +24,19 @@ expect parsed("'a -- a") fails :unknown_type("a")
 expect parsed("' -- ") fails :unknown_type("'")
 expect parsed("( int -- int") fails :unknown_type("(")
 
+test "a slip beside a placeholder isn't taken for part of its name" {
+  text = each(
+    "'a -- 'a)",
+    "( 'a -- 'a))",
+    "'a, 'b -- 'b, 'a",
+    "'a,int -- 'a",
+    "'a'b -- 'b'a",
+    "'a -- 'a\u{200b}",
+  )
+
+  expect parsed(text) fails
+}
+
 expect "{parsed("--")}" == "( -- )"
 expect "{parsed("'top 'next flag -- 'next text 'new")}" == "( 'a 'b flag -- 'b text 'c )"
 
