@@ -1,3 +1,4 @@
+import unicode
 import ../stackeffects { Effect, Item }
 import ./helpers { Kind, Shape, effect_of, parsed }
 
@@ -69,6 +70,26 @@ test "a word is read just as it's spelled, and is printed so that it reads back"
   effect = Effect<Text>.new([input], [output])
   expect parsed_freely("( {taken} -- {left} )") == effect
   expect parsed_freely("{effect}") == effect
+}
+
+fn is_one_placeholder(word: Str) -> Bool {
+  (parsed_freely("( {word} -- )").inputs() == [:placeholder("a")]) catch _ { false }
+}
+
+test "in ASCII, a name has just letters, digits, _ and -, and ' at its ends" {
+  c = Char(u8(each(0..128)))
+  is_allowed = "abcdefghijklmnopqrstuvwxyz0123456789_-".contains("{c.lower_ascii()}")
+  expect is_one_placeholder("'a{c}b") == is_allowed
+  expect is_one_placeholder("'{c}a") == (is_allowed or c == '\'')
+  expect is_one_placeholder("'a{c}") == (is_allowed or c == '\'' or c.is_space())
+}
+
+test "a name can have any script's letters, but no punctuation and nothing invisible" {
+  for code in 128..=0x10ffff {
+    c = Char.of(u32(code)) else continue
+    is_allowed = "LMN".has(unicode.category(c).label[0]) and not unicode.is_default_ignorable(c)
+    expect is_one_placeholder("'a{c}b") == is_allowed
+  }
 }
 
 test "only a parenthesis at each end is taken for the effect's own" {
