@@ -23,3 +23,4 @@
 - In the notation, the parentheses are optional, and `--` needs white space between it and an item.
 - A `(` at the very start and a `)` at the very end are read as the effect's own. So if both its first and last types have parentheses there, write the outer pair too, as in `( (a,b) -- (b,a) )`.
 - Words are case-sensitive, and a `'` by itself is looked up as a type.
+- In the notation, a placeholder's name has letters and digits of any script, `_` and `-`, and may have more `'` at its ends, as in `'a'`. Any other is refused, such as `'a,` or `'a'b`. `Effect.new` takes any name.

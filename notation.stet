@@ -4,7 +4,11 @@ part of stackeffects
 
 const separator = "--"
 
-pub type NotationError = no_separator | second_separator | unknown_type(Text)
+pub type NotationError =
+  | no_separator
+  | second_separator
+  | unknown_type(Text)
+  | bad_placeholder(Text)
 
 NotationError is Shown {
   fn text(self) -> Text {
@@ -12,6 +16,7 @@ NotationError is Shown {
       :no_separator => "an effect needs {separator} between its inputs and its outputs"
       :second_separator => "an effect can only have one {separator}"
       :unknown_type(word) => "{word} isn't a type, and a placeholder is written as in 'a"
+      :bad_placeholder(word) => "{word} isn't a placeholder, whose name is letters, digits, _ and -"
     }
   }
 }
@@ -33,6 +38,7 @@ fn parse_items<T: Owned>(words: [Str], type_named: fn(Str) -> T?) -> List<Item<T
   var items = List<Item<T>>()
   for word in words {
     if word.strip_prefix("'") is some(name) and not name.is_empty() {
+      if not is_placeholder_name(name) { fail NotationError.bad_placeholder(word) }
       items.push(:placeholder(name))
     } else {
       items.push(:known(type_named(word) else fail NotationError.unknown_type(word)))
@@ -40,6 +46,15 @@ fn parse_items<T: Owned>(words: [Str], type_named: fn(Str) -> T?) -> List<Item<T
   }
 
   items
+}
+
+// A stray comma or parenthesis would make a new placeholder, which as an output fits any type. A '
+// may only be at a name's ends, as in 'a', since 'a'b is two items with a space missing.
+fn is_placeholder_name(name: Str) -> Bool { name.trim_chars("'").chars.all(is_name_char) }
+
+fn is_name_char(c: Char) -> Bool {
+  is_visible = unicode.is_printable(c) and not unicode.is_default_ignorable(c)
+  c is '_' | '-' or (is_visible and not unicode.is_punctuation_or_symbol(c))
 }
 
 Item<T: Owned + Shown> is Shown {

@@ -35,7 +35,7 @@ test "a slip beside a placeholder isn't taken for part of its name" {
     "'a -- 'a\u{200b}",
   )
 
-  expect parsed(text) fails
+  expect parsed(text) fails :bad_placeholder(_)
 }
 
 expect "{parsed("--")}" == "( -- )"
@@ -105,3 +105,6 @@ fn complaint_about(text: Str) -> Text {
 expect complaint_about("int") == "an effect needs -- between its inputs and its outputs"
 expect complaint_about("-- --") == "an effect can only have one --"
 expect complaint_about("a -- a") == "a isn't a type, and a placeholder is written as in 'a"
+
+expect complaint_about("'a, --")
+  == "'a, isn't a placeholder, whose name is letters, digits, _ and -"
