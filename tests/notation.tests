@@ -98,6 +98,10 @@ test "only a parenthesis at each end is taken for the effect's own" {
   expect parsed_freely("((a) -- (b))") == Effect<Text>.new([:known("(a)")], [:known("(b)")])
 }
 
+test "the first and last types keep their own parentheses" {
+  expect parsed_freely("(a,b) -- (b,a)") == Effect<Text>.new([:known("(a,b)")], [:known("(b,a)")])
+}
+
 fn complaint_about(text: Str) -> Text {
   "{parsed(text)}" catch e { "{e}" }
 }
