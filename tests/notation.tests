@@ -102,6 +102,33 @@ test "the first and last types keep their own parentheses" {
   expect parsed_freely("(a,b) -- (b,a)") == Effect<Text>.new([:known("(a,b)")], [:known("(b,a)")])
 }
 
+// Any word whose parentheses pair up.
+type Spelling = letter | wrapped(Spelling) | joined(Spelling, Spelling)
+
+fn spelled(spelling: Spelling) -> Text {
+  match spelling {
+    :letter => "a"
+    :wrapped(inner) => "({spelled(inner)})"
+    :joined(first, second) => spelled(first) + spelled(second)
+  }
+}
+
+test "the outer pair is optional, whatever parentheses the types have" (
+  taken: List<Spelling>,
+  left: List<Spelling>,
+) {
+  inputs = taken.map(spelled)
+  outputs = left.map(spelled)
+  bare = "{inputs.join(" ")} -- {outputs.join(" ")}"
+  expect parsed_freely(each(bare, "({bare.trim()})", "( {bare} )"))
+    == Effect<Text>.new(inputs.map(word => :known(word)), outputs.map(word => :known(word)))
+}
+
+test "a type's parentheses needn't pair up, if the outer pair stands apart" {
+  expect parsed_freely("( [0,1) -- (0,1] )")
+    == Effect<Text>.new([:known("[0,1)")], [:known("(0,1]")])
+}
+
 fn complaint_about(text: Str) -> Text {
   "{parsed(text)}" catch e { "{e}" }
 }
