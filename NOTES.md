@@ -21,6 +21,6 @@
 - Composing no steps gives `( -- )`.
 - A printed effect doesn't show its greatest depth, so one that's read back is only as deep as its inputs or its outputs.
 - In the notation, the parentheses are optional, and `--` needs white space between it and an item.
-- A `(` at the very start and a `)` at the very end are read as the effect's own. So if both its first and last types have parentheses there, write the outer pair too, as in `( (a,b) -- (b,a) )`.
+- A `(` at the very start and a `)` at the very end are the effect's own, unless the first and last words each have as many `(` as `)`, as in `(a,b) -- (b,a)`. With spaces inside them, they always are.
 - Words are case-sensitive, and a `'` by itself is looked up as a type.
 - In the notation, a placeholder's name has letters and digits of any script, `_` and `-`, and may have more `'` at its ends, as in `'a'`. Any other is refused, such as `'a,` or `'a'b`. `Effect.new` takes any name.

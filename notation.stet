@@ -24,7 +24,7 @@ NotationError is Shown {
 // Reads an effect, with or without its parentheses. A word that starts with ' is a placeholder,
 // and `type_named` looks up the others, so that a misspelled type can't pass for a placeholder.
 pub fn Effect.parse(text: Str, type_named: fn(Str) -> T?) -> Effect<T> fails NotationError {
-  words = unicode.words(without_parentheses(unicode.trim(text)))
+  words = words_inside(text)
   middle = words.find(separator) else fail :no_separator
   if words[middle + 1..].has(separator) { fail :second_separator }
   inputs = parse_items(words[..middle], type_named)
@@ -32,7 +32,15 @@ pub fn Effect.parse(text: Str, type_named: fn(Str) -> T?) -> Effect<T> fails Not
   Effect.new(inputs, outputs)
 }
 
-fn without_parentheses(text: Str) -> Str { text.strip_prefix("(")?.strip_suffix(")") else text }
+// Leaves out the effect's own parentheses. In `(a,b) -- (b,a)` they all belong to the types.
+fn words_inside(text: Str) -> List<Str> {
+  words = unicode.words(text)
+  inside = unicode.trim(text).strip_prefix("(")?.strip_suffix(")") else return words
+  if words is [first, .., last] and is_paired(first) and is_paired(last) { return words }
+  unicode.words(inside)
+}
+
+fn is_paired(word: Str) -> Bool { word.count("(") == word.count(")") }
 
 fn parse_items<T: Owned>(words: [Str], type_named: fn(Str) -> T?) -> List<Item<T>> {
   var items = List<Item<T>>()
