@@ -85,3 +85,10 @@ test "a branch merges with itself unchanged" (shape: Shape) {
   expect merge(steps_of([shape])) == effect_of(shape)
   expect merge(steps_of([shape, shape])) == effect_of(shape)
 }
+
+test "one deep branch doesn't slow down all the others" {
+  deep = compose(List.filled(200_000, parsed("'a --").named("drop")))
+  untouched = Effect.new(deep.inputs(), deep.inputs())
+  shallow = List.filled(200_000, parsed("--").named("skip"))
+  expect merge([untouched.named("deep")] + shallow) == untouched
+}
