@@ -54,7 +54,7 @@ A branch or a loop doesn't take a condition by itself, so put a step such as `fl
 - A `Mismatch` has the `step`'s name, its `index` in the list, the stack `position` (0 is the top), and the `expected` and `found` types. Its `side` says whether that's among the step's `:inputs`, or in the stack that it leaves (`:outputs`).
 - `Unbalanced` has the `step`, its `index`, and the `expected` and `found` change in depth.
 
-`compose` takes time in near proportion to the size of its steps, however deep the stack gets, and checks a million in under a second. So give it a whole list, and not one more step at a time. `merge` looks at all of the result's items once for each branch.
+Each call takes time in near proportion to the size of its steps, however deep the stack gets, and `compose` checks a million in under a second. So give it a whole list, and not one more step at a time.
 
 ## What's proved
 - `compose` accepts just the steps that can run one after another, and its result allows exactly the stacks that they can take and leave.

@@ -1,6 +1,6 @@
 // The types of an effect that's still being worked out, one step at a time.
 
-part proofs/clashes, proofs/draft
+part proofs/clashes, proofs/draft, proofs/settled
 
 import ./slots {
   Row, Slot, can_turn, differ_only_on_top, fits, is_canonical, match_below, points_back,
@@ -8,9 +8,20 @@ import ./slots {
 import ./solver { Cell, Clash, Guess, Solver, some_solution }
 
 // `before` is the stack at the start, and `after` is the stack as the latest step left it.
-pub type Draft<T: Owned + Copy + Equal> { solver: Solver<T>, before: List<Cell>, after: List<Cell> }
+pub type Draft<T: Owned + Copy + Equal> {
+  solver: Solver<T>,
+  before: List<Cell>,
+  after: List<Cell>,
+  settled: Size = 0,  // This many items at the bottom are known to have one type in both stacks.
+}
   claim every cell in @before { cell < @solver.slots.size }
   claim every cell in @after { cell < @solver.slots.size }
+  claim @settled <= @before.size and @settled <= @after.size
+  claim every guess: Guess<T> {
+    if guess.solves(@solver.slots) {
+      every at in 0..@settled { guess.type_of(@before[at]) == guess.type_of(@after[at]) }
+    }
+  }
 
 // Whether a clash was in the items that a step takes, or in the stack that it leaves.
 pub type Side = inputs | outputs
@@ -97,6 +108,7 @@ pub fn Draft.run(edit self, slots: [Slot<T>], input_count: Size) fails Misfit<T>
 
   @after.truncate(untouched)
   @after.extend(cells[input_count..])
+  @settled = min(@settled, untouched)
 }
 
 // Narrows the types until a branch, too, leads from the stack before to the stack after.
@@ -124,10 +136,16 @@ pub fn Draft.agree_with(edit self, slots: [Slot<T>], input_count: Size) fails Mi
     fail Misfit { side: :inputs, clash }
   }
 
-  @solver.unify(@after, @before[..untouched] + cells[input_count..]) catch clash {
+  // Items that an earlier branch left untouched too don't have to be joined again.
+  start = min(@settled, untouched)
+  proof settled_items_agree(old self, input_count, cells, start)
+  @solver.unify(@after[start..], @before[start..untouched] + cells[input_count..]) catch clash {
+    proof settled_items_keep_clash(old self, input_count, cells, start, clash)
     proof output_clash_is_exact(old self, slots, input_count, cells, clash)
     fail Misfit { side: :outputs, clash }
   }
+
+  @settled = max(@settled, untouched)
 }
 
 // Returns the inputs and then the outputs.

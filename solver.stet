@@ -49,6 +49,10 @@ pub fn Solver.unify(edit self, expected: [Cell], found: [Cell]) fails Clash<T> {
   proved require every cell in found { cell < @slots.size }
 
   claim @slots.size == old @slots.size
+  claim every guess: Guess<T> {
+    if guess.solves(@slots) { guess.solves(old @slots) }
+  }
+
   claim if fails clash {
     clash.position < expected.size and clash.expected != clash.found
   }
@@ -87,6 +91,10 @@ fn Solver.unify_pair(edit self, expected: Cell, found: Cell, position: Size) fai
   proved require expected < @slots.size and found < @slots.size
 
   claim @slots.size == old @slots.size
+  claim every guess: Guess<T> {
+    if guess.solves(@slots) { guess.solves(old @slots) }
+  }
+
   claim if fails clash { clash.position == position and clash.expected != clash.found }
   claim if fails clash {
     every guess: Guess<T> {
