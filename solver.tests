@@ -34,3 +34,16 @@ test "a long chain isn't walked again for each use" {
   for _ in 0..count { solver.unify([count - 1], [0]) }
   expect solver.describe([count - 1, 0]) == [:like(0), :like(0)]
 }
+
+test "a type isn't copied for each placeholder that it passes through" {
+  var solver = Solver<Text>.new()
+  var top = solver.add([:known("a large record")])
+  for _ in 0..100 {
+    cells = solver.add([:like(0), :like(0)])
+    solver.unify(cells[..1], top)
+    top = cells[1..]
+  }
+
+  expect solver.describe(top) == [:known("a large record")]
+  expect solver.slots.count(slot => slot is :known(_)) == 1
+}
