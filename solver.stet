@@ -11,6 +11,9 @@ pub type Cell = Size
 pub type Solver<T: Owned + Copy + Equal> { pub readonly slots: List<Slot<T>> }
   claim points_back(@slots)
 
+  // A caller's type may be large, so the solver never keeps more copies than it was given.
+  claim every pub method except [add] { type_count(@slots) <= type_count(old @slots) }
+
 // Two rows of cells can't have the same types. The position counts down from their ends.
 pub data Clash<T: Owned> { position: Size, expected: T, found: T }
 
@@ -213,6 +216,8 @@ fn Solver.flatten(edit self) {
     if @slots[cell] is :like(parent) { @slots[cell] = @slots[parent] }
   }
 }
+
+spec fn type_count<T: Owned>(slots: [Slot<T>]) -> Int { slots.count(slot => slot is :known(_)) }
 
 // An actual type for every cell, in claims.
 pub spec data Guess<T: Owned + Equal> { types: List<Slot<T>> }
