@@ -7,7 +7,7 @@ import ./slots { Row, Slot, fits, has_at, is_canonical, match_below, points_back
 // Identifies one item in a Solver.
 pub type Cell = Size
 
-// A union-find, with a slot for each cell.
+// A union-find, with a slot for each cell. Of the cells that share a type, only the root holds it.
 pub type Solver<T: Owned + Copy + Equal> { pub readonly slots: List<Slot<T>> }
   claim points_back(@slots)
 
@@ -113,41 +113,45 @@ fn Solver.unify_pair(edit self, expected: Cell, found: Cell, position: Size) fai
       == (guess.solves(old @slots) and guess.type_of(expected) == guess.type_of(found))
   }
 
-  left = @resolve(expected)
-  right = @resolve(found)
-  match (left, right) {
-    (:known(a), :known(b)) => if a != b { fail Clash { position, expected: a, found: b } }
-    (:known(_), :like(free)) => @slots[free] = left
-    (:like(free), :known(_)) => @slots[free] = right
-    (:like(a), :like(b)) => @slots[max(a, b)] = :like(min(a, b))
+  left = @find_root(expected)
+  right = @find_root(found)
+  if left == right { return }
+  if @slots[left] is :known(a) and @slots[right] is :known(b) and a != b {
+    fail Clash { position, expected: a, found: b }
   }
+
+  // The earlier cell stays a root, so the later one's type has to move there.
+  earlier = min(left, right)
+  later = max(left, right)
+  if @slots[earlier] is :like(_) and @slots[later] is :known(_) { @slots.swap(earlier, later) }
+  @slots[later] = :like(earlier)
 }
 
-// Returns the cell's type, or else the free cell that it's like.
-fn Solver.resolve(edit self, cell: Cell) -> Slot<T> {
+// Returns the cell that holds this one's type, or else the free cell that it's like.
+fn Solver.find_root(edit self, cell: Cell) -> Cell {
   proved require cell < @slots.size
 
-  claim @slots.size == old @slots.size
+  claim @slots.size == old @slots.size and type_count(@slots) == type_count(old @slots)
   claim every guess: Guess<T> { guess.solves(@slots) == guess.solves(old @slots) }
   claim every guess: Guess<T> {
-    if guess.solves(@slots) { guess.type_of(cell) == guess.fill(result) }
+    if guess.solves(@slots) { guess.type_of(cell) == guess.type_of(result) }
   }
 
-  claim if result is :like(free) { free < @slots.size and @slots[free] == result }
+  claim is_root(@slots, result)
   claim every other, slot in old @slots {
-    if slot is :like(free) and free == other { @slots[other] == slot }
+    if is_root(old @slots, other) { @slots[other] == slot }
   }
 
   var at = cell
-  while @slots[at] is :like(parent) and parent != at {
+  while @slots[at] is :like(parent) and parent < at {
     decreases at
 
     // Halving the path keeps a long chain from being walked again for each of its users.
-    @slots[at] = @slots[parent]
+    if @slots[parent] is :like(grandparent) { @slots[at] = :like(grandparent) }
     at = parent
   }
 
-  @slots[at]
+  at
 }
 
 // Returns all that's known about some cells. Each one that has no type yet is like the first of
@@ -169,28 +173,31 @@ pub fn Solver.describe(edit self, cells: [Cell]) -> List<Slot<T>> {
   }
 
   @flatten()
+  spec flat = resolved(@slots)
+  proof resolving_keeps_solutions(@slots)
   var slots = List<Slot<T>>(), first_use = Map<Cell, Size>()
   for at, cell in cells {
     invariant slots.size == at
     invariant every free, first in first_use {
-      first < at and @slots[cells[first]] == :like(free) and slots[first] == :like(first)
+      first < at and flat[cells[first]] == :like(free) and slots[first] == :like(first)
     }
 
     invariant every done in 0..at {
-      match @slots[cells[done]] {
-        :known(_) => slots[done] == @slots[cells[done]]
+      match flat[cells[done]] {
+        :known(_) => slots[done] == flat[cells[done]]
         :like(free) =>
           first_use.get(free) is some(first) and first <= done and slots[done] == :like(first)
       }
     }
 
-    slots.push(match @slots[cell] {
+    root = if @slots[cell] is :like(parent) { parent } else { cell }
+    slots.push(match @slots[root] {
       :known(kind) => :known(kind)
       :like(free) => :like(first_use.get_or_insert(free, at))
     })
   }
 
-  prove describes(slots, @slots, cells)
+  prove describes(slots, flat, cells)
   prove every row: Row<T> {
     if fits(slots, row.types) {
       any guess: Guess<T> {
@@ -198,26 +205,39 @@ pub fn Solver.describe(edit self, cells: [Cell]) -> List<Slot<T>> {
       }
     }
   } by {
-    solution_is_right(slots, @slots, cells, row.types)
+    solution_is_right(slots, flat, cells, row.types)
   }
 
   slots
 }
 
-// Resolves every cell. One pass is enough, since a cell is only ever like an earlier one.
+// Points every cell at its root. One pass is enough, since a cell is only ever like an earlier one.
 fn Solver.flatten(edit self) {
-  claim @slots.size == old @slots.size and is_canonical(@slots)
+  claim @slots.size == old @slots.size and is_flat(@slots)
+  claim type_count(@slots) == type_count(old @slots)
   claim every guess: Guess<T> { guess.solves(@slots) == guess.solves(old @slots) }
 
   for cell in 0..@slots.size {
-    // The earlier cells are resolved already, so a parent's slot is the final answer.
-    invariant is_canonical(@slots[..cell])
+    // The earlier cells are done already, so a parent is a root or points at one.
+    invariant is_flat(@slots[..cell])
 
-    if @slots[cell] is :like(parent) { @slots[cell] = @slots[parent] }
+    if @slots[cell] is :like(parent) and @slots[parent] is :like(root) {
+      @slots[cell] = :like(root)
+    }
   }
 }
 
 spec fn type_count<T: Owned>(slots: [Slot<T>]) -> Int { slots.count(slot => slot is :known(_)) }
+
+spec fn is_root<T: Owned>(slots: [Slot<T>], cell: Int) -> Bool {
+  0 <= cell < slots.size and if slots[cell] is :like(other) { other == cell }
+}
+
+spec fn is_flat<T: Owned>(slots: [Slot<T>]) -> Bool {
+  every slot in slots {
+    if slot is :like(parent) { is_root(slots, parent) }
+  }
+}
 
 // An actual type for every cell, in claims.
 pub spec data Guess<T: Owned + Equal> { types: List<Slot<T>> }

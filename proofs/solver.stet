@@ -1,7 +1,18 @@
 part of solver
 
 // Shows that `describe` leaves nothing out, by extending any types that fit its answer to a guess
-// for all the cells. `flat` is a solver's slots after `flatten`.
+// for all the cells. `flat` has the slot of each cell's root.
+
+spec fn resolved<T: Owned>(slots: [Slot<T>]) -> [Slot<T>] {
+  slots.map(slot => if slot is :like(root) { slots.get(root) else slot } else { slot })
+}
+
+proof fn resolving_keeps_solutions<T: Owned + Equal>(slots: [Slot<T>]) {
+  require points_back(slots), is_flat(slots)
+
+  claim is_canonical(resolved(slots))
+  claim every guess: Guess<T> { guess.solves(resolved(slots)) == guess.solves(slots) }
+}
 
 spec fn describes<T: Owned + Equal>(answer: [Slot<T>], flat: [Slot<T>], cells: [Cell]) -> Bool {
   answer.size == cells.size
