@@ -14,7 +14,7 @@
 6. A mismatch names the first step that doesn't fit, the stack position, and the two types.
 
 ## Other rules
-- If a step has several items that don't fit, the mismatch is about the deepest one. A placeholder is expected to keep the type of the deepest item that it meets.
+- If a step has several items that don't fit, the mismatch is about the deepest of its inputs, or if those fit, the deepest item that it leaves. A placeholder is expected to keep the type of the deepest item that it meets.
 - `merge` checks every branch's change in depth, against the first branch's, before it checks any types.
 - A branch that reaches less far down than another leaves the deeper items as they were, so the other branch can't change their types.
 - A loop's body is step 0 in a failure.

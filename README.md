@@ -66,7 +66,7 @@ Each call takes time in near proportion to the size of its steps, however deep t
 - `repeat` allows exactly the stacks that every number of passes, including none, can take and leave. Those are the ones that the body can leave with the types that it found.
 - If `repeat` accepts a body, `compose` accepts any number of copies of it. One or more need just the loop's inputs, and reach just its greatest depth.
 - A mismatch gives a step's name and index, and two different types. From `compose`, it's the first step that can't run, and from `merge`, the first branch that can't agree with those before it.
-- A mismatch's position is the deepest one that can't fit. Whenever the items under it fit, the two types there are its `expected` and `found`, in that order. Its side is `:outputs` only if the step can take its inputs.
+- A mismatch's position is the deepest one on its side that can't fit. Whenever the items under it fit, the two types there are its `expected` and `found`, in that order. Its side is `:outputs` only if the step can take its inputs.
 - An `Unbalanced` gives the first branch whose change in depth isn't that of branch 0, or a loop's body whose change isn't 0, with its name and both changes.
 - Those three calls always end, and no index is ever out of range. A depth is checked at run time, and panics if it passes 2^56.
 

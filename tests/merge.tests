@@ -70,6 +70,14 @@ test "a branch can be refused for an item that it doesn't touch" {
   }
 }
 
+test "a branch's inputs are checked before a deeper item that it leaves" {
+  expect merged("int int -- text int", "text -- int") fails Mismatch {
+    side: :inputs,
+    position: 0,
+    ..,
+  }
+}
+
 test "the greatest depth is one branch's rise on top of another's inputs" {
   tall = compose(program("one one one drop drop drop")).named("tall")
   deep = compose(program("swap swap")).named("deep")
