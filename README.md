@@ -31,6 +31,8 @@ fn main() {
 ## Describing a step
 A type is any value of yours that can be copied and compared, such as a variant or a Text. Two types match if they're equal. A placeholder stands for a whole type, and for the same one throughout its own effect. Items are listed from the bottom of the stack to the top.
 
+An output whose placeholder no input has, as in `( -- 'a )`, fits whichever type is needed of it. So take care over names: if you write `'item -- 'itme`, nothing checks that output.
+
 | Call | What it does |
 |-|-|
 | `Effect.new(inputs, outputs)` | Makes an effect from lists of `:known(your_type)` and `:placeholder("name")`. |
@@ -40,7 +42,7 @@ A type is any value of yours that can be copied and compared, such as a variant 
 | `effect.input_count()`, `output_count()`, `depth_change()` | Count them. `input_count()` is the depth that the stack needs. |
 | `effect.greatest_depth()` | The most items that are ever on a stack that starts with just the inputs. |
 | `a == b` | Compares the items and the greatest depths, and ignores placeholder names. |
-| `"{effect}"` | Prints `( 'a 'a flag -- 'a )`, if your type can be printed. |
+| `"{effect}"` | Prints `( 'a 'a flag -- 'a )`, if your type can be printed. Its items read back if each type prints as one word that isn't `--` and doesn't start with `'`. |
 
 ## Combining steps
 | Call | The effect of | Fails with |
@@ -54,7 +56,7 @@ A branch or a loop doesn't take a condition by itself, so put a step such as `fl
 - A `Mismatch` has the `step`'s name, its `index` in the list, the stack `position` (0 is the top), and the `expected` and `found` types. Its `side` says whether that's among the step's `:inputs`, or in the stack that it leaves (`:outputs`).
 - `Unbalanced` has the `step`, its `index`, and the `expected` and `found` change in depth.
 
-Each call takes time in near proportion to the size of its steps, however deep the stack gets, and `compose` checks a million in under a second. So give it a whole list, and not one more step at a time.
+Each call takes time in near proportion to the size of its steps and its result, however deep the stack gets, and `compose` checks a million in under a second. So give it a whole list, and not one more step at a time.
 
 ## What's proved
 - `compose` accepts just the steps that can run one after another, and its result allows exactly the stacks that they can take and leave.
@@ -71,7 +73,8 @@ Each call takes time in near proportion to the size of its steps, however deep t
 - Those three calls always end, and no index is ever out of range. A depth is checked at run time, and panics if it passes 2^56.
 
 ## Where the proofs stop
-- The code is generic, but each proof is checked with a plain variant, Int or Text as the type of types. Your own type's values have to equal themselves, which a float's NaN doesn't.
+- The code is generic, but each proof is checked with a plain variant or Int as the type of types.
+- Your type's `==` has to be a true equality, and nothing checks that. A float's NaN doesn't equal itself, and an `equals` of your own might let `any` equal two types that differ. With either, how steps are grouped can decide whether they're accepted. Use a placeholder for any type.
 - Each step is taken at its word. Nothing checks that your operation does what its effect says.
 - "Allows" and "can run" are about some choice of types. An output such as the one in `( -- 'a )` counts as having whichever type is needed.
 - They end at `Effect.new` and at the values that the calls return, so they don't cover text.
@@ -80,6 +83,6 @@ meaning.stet and slots.stet define the claims' terms, and laws.stet has the clai
 
 ## What's only tested
 - Reading and printing the notation, and the wording of failures.
-- Speed. test/large.stet checks the answers for programs of up to a million steps, which would take hours if a step cost as much as the stack is deep. It has no time limit of its own, so it wouldn't notice a small slowdown.
+- Speed. tests/cost.tests puts many small steps beside a deep one, and test/large.stet checks the answers for programs of up to a million steps. They'd notice if a step cost as much as the stack is deep, but not a small slowdown.
 
 In case a claim says the wrong thing, the answers of `compose`, `merge` and `repeat` are also compared with a plain checker. It's given every pair of small steps, generated programs, and nested ones whose steps are the results of other calls.
