@@ -217,7 +217,6 @@ proof fn output_clash_is_exact<T: Owned + Copy + Equal>(
     before = Row { types: guess.types_of(draft.before) }
     found = Row { types: guess.types_of(leaves) }
     prove before.top(input_count) + found.top(slots.size - input_count) == guess.types_of(cells)
-    prove can_turn(slots, input_count, before, found)
   }
 
   prove every guess: Guess<T>, before: Row<T>, expected: Row<T>, found: Row<T> {

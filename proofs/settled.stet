@@ -15,22 +15,6 @@ spec fn Draft.left_from(self, input_count: Int, cells: [Cell], start: Int) -> [C
   @before[start..@before.size - input_count] + cells[input_count..]
 }
 
-proof fn stacks_share_bottom<T: Owned + Copy + Equal>(
-  draft: Draft<T>,
-  input_count: Int,
-  cells: [Cell],
-  start: Int,
-  guess: Guess<T>,
-) {
-  require draft.can_skip(input_count, cells, start), guess.solves(draft.solver.slots)
-
-  spec bottom = guess.types_of(draft.after[..start])
-
-  claim guess.types_of(draft.after) == bottom + guess.types_of(draft.after[start..])
-  claim guess.types_of(draft.left_by(input_count, cells))
-    == bottom + guess.types_of(draft.left_from(input_count, cells, start))
-}
-
 proof fn settled_items_agree<T: Owned + Copy + Equal>(
   draft: Draft<T>,
   input_count: Int,
@@ -45,8 +29,6 @@ proof fn settled_items_agree<T: Owned + Copy + Equal>(
         == (guess.types_of(draft.after[start..])
           == guess.types_of(draft.left_from(input_count, cells, start)))
     }
-  } by {
-    stacks_share_bottom(draft, input_count, cells, start, guess)
   }
 }
 
@@ -68,7 +50,5 @@ proof fn settled_items_keep_clash<T: Owned + Copy + Equal>(
         and clash.is_between(guess.types_of(draft.after), guess.types_of(whole))
           == clash.is_between(guess.types_of(draft.after[start..]), guess.types_of(top))
     }
-  } by {
-    stacks_share_bottom(draft, input_count, cells, start, guess)
   }
 }
