@@ -4,11 +4,15 @@ part of stackeffects
 
 const separator = "--"
 
+// What a placeholder starts with if it's an output that no input has, as in `( -- '?a )`.
+const marked_prefix = "'?"
+
 pub type NotationError =
   | no_separator
   | second_separator
   | unknown_type(Text)
   | bad_placeholder(Text)
+  | misplaced_mark(Text)
 
 NotationError is Shown {
   fn text(self) -> Text {
@@ -17,6 +21,7 @@ NotationError is Shown {
       :second_separator => "an effect can only have one {separator}"
       :unknown_type(word) => "{word} isn't a type, and a placeholder is written as in 'a"
       :bad_placeholder(word) => "{word} isn't a placeholder, whose name is letters, digits, _ and -"
+      :misplaced_mark(word) => "{word} can't have a ?, which marks an output that no input has"
     }
   }
 }
@@ -27,8 +32,8 @@ pub fn Effect.parse(text: Str, type_named: fn(Str) -> T?) -> Effect<T> fails Not
   words = words_inside(text)
   middle = words.find(separator) else fail :no_separator
   if words[middle + 1..].has(separator) { fail :second_separator }
-  inputs = parse_items(words[..middle], type_named)
-  outputs = parse_items(words[middle + 1..], type_named)
+  inputs = parse_inputs(words[..middle], type_named)
+  outputs = parse_outputs(words[middle + 1..], inputs, type_named)
   Effect.new(inputs, outputs)
 }
 
@@ -42,18 +47,48 @@ fn words_inside(text: Str) -> List<Str> {
 
 fn is_paired(word: Str) -> Bool { word.count("(") == word.count(")") }
 
-fn parse_items<T: Owned>(words: [Str], type_named: fn(Str) -> T?) -> List<Item<T>> {
+fn parse_inputs<T: Owned>(words: [Str], type_named: fn(Str) -> T?) -> List<Item<T>> {
   var items = List<Item<T>>()
   for word in words {
-    if word.strip_prefix("'") is some(name) and not name.is_empty() {
-      if not is_placeholder_name(name) { fail NotationError.bad_placeholder(word) }
-      items.push(:placeholder(name))
-    } else {
-      items.push(:known(type_named(word) else fail NotationError.unknown_type(word)))
-    }
+    items.push(parse_item(word, type_named))
+    if word.starts_with(marked_prefix) { fail NotationError.misplaced_mark(word) }
   }
 
   items
+}
+
+fn parse_outputs<T: Owned>(
+  words: [Str],
+  inputs: [Item<T>],
+  type_named: fn(Str) -> T?,
+) -> List<Item<T>> {
+  var input_names = Set<Str>()
+  for input in inputs {
+    if input is :placeholder(name) { input_names.add(name) }
+  }
+
+  var items = List<Item<T>>()
+  for word in words {
+    item = parse_item(word, type_named)
+    if item is :placeholder(name) {
+      is_marked = word.starts_with(marked_prefix)
+      if is_marked and input_names.has(name) { fail NotationError.misplaced_mark(word) }
+    }
+
+    items.push(item)
+  }
+
+  items
+}
+
+fn parse_item<T: Owned>(word: Str, type_named: fn(Str) -> T?) -> Item<T> {
+  if word == "'" or not word.starts_with("'") {
+    return :known(type_named(word) else fail NotationError.unknown_type(word))
+  }
+
+  name = word.strip_prefix(marked_prefix) else word.trim_prefix("'")
+  if name.is_empty() or not is_placeholder_name(name) { fail NotationError.bad_placeholder(word) }
+  :placeholder(name)
 }
 
 // A stray comma or parenthesis would make a new placeholder, which as an output fits any type. A '
