@@ -114,7 +114,15 @@ Effect<T: Owned + Copy + Equal + Shown> is Shown {
     var text = "( "
     for item in @inputs() { text.add("{item} ") }
     text.add("{separator} ")
-    for item in @outputs() { text.add("{item} ") }
+    for at, item in @outputs() {
+      is_new = @slots[@input_count() + at] is :like(first) and first >= @input_count()
+      if is_new and item is :placeholder(name) {
+        text.add("{marked_prefix}{name} ")
+      } else {
+        text.add("{item} ")
+      }
+    }
+
     text + ")"
   }
 }

@@ -1,6 +1,7 @@
 // The ? that marks an output whose placeholder no input has.
 
-import ../stackeffects { Effect, Step, compose }
+import ../stackeffects { Effect, Item, Step, compose, merge, repeat }
+import ./helpers { Shape, effect_of, parsed, steps_of }
 
 type Kind = number | flag
 
@@ -42,3 +43,58 @@ test "a mark comes once, straight after the first ', and before a good name" {
 }
 
 expect effect("-- ?a") fails :unknown_type("?a")
+
+expect "{effect("-- '?null")}" == "( -- '?a )"
+
+test "the mark is printed each time, on just the outputs that no input has" {
+  original = effect("'x -- '?n 'x '?m '?n")
+  expect "{original}" == "( 'a -- '?b 'a '?c '?b )"
+  expect effect("{original}") == original
+}
+
+test "Effect.new takes any names, and none of them is a mark" {
+  made = Effect<Kind>.new([:placeholder("?a")], [:placeholder("a"), :placeholder("?a")])
+  expect "{made}" == "( 'a -- '?b 'a )"
+}
+
+test "an item printed by itself has no mark" { expect "{effect("-- '?n").outputs()[0]}" == "'a" }
+
+test "a result has marks for its own inputs, and not for those of its steps" {
+  expect "{compose(steps(["-- '?n", "'a -- 'a 'a"]))}" == "( -- '?a '?a )"
+  expect "{merge(steps(["'a -- '?b", "--"]))}" == "( 'a -- 'a )"
+  expect "{merge(steps(["-- '?a", "-- number"]))}" == "( -- number )"
+  expect "{merge(steps(["-- '?a '?b", "-- '?c '?c"]))}" == "( -- '?a '?a )"
+  expect "{repeat(effect("'a -- '?b").named("body"))}" == "( 'a -- 'a )"
+}
+
+test "marks are printed after the alphabet runs out" {
+  items = List.filled_by(28, at => Item<Kind>.placeholder("item {at}"))
+  made = Effect.new(items[..27], items[26..])
+  expect "{made}".ends_with(" 'z 'a1 -- 'a1 '?b1 )") and effect("{made}") == made
+}
+
+test "however an effect was made, it's printed with the right marks and reads back" (
+  first: Shape,
+  second: Shape,
+) {
+  pair = steps_of([first, second])
+  alone = effect_of(first)
+  results = [
+    alone,
+    compose(pair) catch _ { alone },
+    merge(pair) catch _ { alone },
+    repeat(pair[0]) catch _ { alone },
+  ]
+
+  for made in results {
+    taken = made.inputs().map(item => "{item} ")
+    left = made.outputs().map(item => {
+      if made.inputs().has(item) { "{item} " } else { "{item} ".replace("'", "'?") }
+    })
+
+    expect "{made}" == "( {taken.join("")}-- {left.join("")})"
+
+    read_back = parsed("{made}")
+    expect read_back.inputs() == made.inputs() and read_back.outputs() == made.outputs()
+  }
+}
