@@ -31,7 +31,9 @@ fn main() {
 ## Describing a step
 A type is any value of yours that can be copied and compared, such as a variant or a Text. Two types match if they're equal. A placeholder stands for a whole type, and for the same one throughout its own effect. Items are listed from the bottom of the stack to the top.
 
-An output whose placeholder no input has, as in `( -- 'a )`, fits whichever type is needed of it. So take care over names: if you write `'item -- 'itme`, nothing checks that output.
+An output whose placeholder no input has, such as a null, fits whichever type is needed of it. In the notation, you mark it with a `?` each time that it appears, as in `( -- '?a )`, and it's printed that way too. The mark isn't part of the name. `Effect.parse` refuses a slip such as `'item -- 'itme` with `:missing_mark("'itme")`, and a mark on any other placeholder with `:misplaced_mark`.
+
+`Effect.new` has no marks, and doesn't make this check. So take care over the names that you give it, since a misspelled output there fits any type.
 
 | Call | What it does |
 |-|-|
@@ -76,7 +78,7 @@ Each call takes time in near proportion to the size of its steps and its result,
 - The code is generic, but each proof is checked with a plain variant or Int as the type of types.
 - Your type's `==` has to be a true equality, and nothing checks that. A float's NaN doesn't equal itself, and an `equals` of your own might let `any` equal two types that differ. With either, how steps are grouped can decide whether they're accepted. Use a placeholder for any type.
 - Each step is taken at its word. Nothing checks that your operation does what its effect says.
-- "Allows" and "can run" are about some choice of types. An output such as the one in `( -- 'a )` counts as having whichever type is needed.
+- "Allows" and "can run" are about some choice of types. An output such as the one in `( -- '?a )` counts as having whichever type is needed.
 - They end at `Effect.new` and at the values that the calls return, so they don't cover text.
 
 meaning.stet and slots.stet define the claims' terms, and laws.stet has the claims that compare several calls.

@@ -13,6 +13,7 @@ pub type NotationError =
   | unknown_type(Text)
   | bad_placeholder(Text)
   | misplaced_mark(Text)
+  | missing_mark(Text)
 
 NotationError is Shown {
   fn text(self) -> Text {
@@ -22,12 +23,18 @@ NotationError is Shown {
       :unknown_type(word) => "{word} isn't a type, and a placeholder is written as in 'a"
       :bad_placeholder(word) => "{word} isn't a placeholder, whose name is letters, digits, _ and -"
       :misplaced_mark(word) => "{word} can't have a ?, which marks an output that no input has"
+      :missing_mark(word) => {
+        marked = marked_prefix + word.trim_prefix("'")
+        "no input has the placeholder {word}, so if it's meant to fit any type, write {marked}"
+      }
     }
   }
 }
 
 // Reads an effect, with or without its parentheses. A word that starts with ' is a placeholder,
 // and `type_named` looks up the others, so that a misspelled type can't pass for a placeholder.
+// An output that no input has must be marked, as in '?a, so that a misspelled placeholder can't
+// pass for one that fits any type.
 pub fn Effect.parse(text: Str, type_named: fn(Str) -> T?) -> Effect<T> fails NotationError {
   words = words_inside(text)
   middle = words.find(separator) else fail :no_separator
@@ -72,7 +79,9 @@ fn parse_outputs<T: Owned>(
     item = parse_item(word, type_named)
     if item is :placeholder(name) {
       is_marked = word.starts_with(marked_prefix)
-      if is_marked and input_names.has(name) { fail NotationError.misplaced_mark(word) }
+      is_input = input_names.has(name)
+      if is_marked and is_input { fail NotationError.misplaced_mark(word) }
+      if not is_marked and not is_input { fail NotationError.missing_mark(word) }
     }
 
     items.push(item)
@@ -91,8 +100,8 @@ fn parse_item<T: Owned>(word: Str, type_named: fn(Str) -> T?) -> Item<T> {
   :placeholder(name)
 }
 
-// A stray comma or parenthesis would make a new placeholder, which as an output fits any type. A '
-// may only be at a name's ends, as in 'a', since 'a'b is two items with a space missing.
+// A stray comma or parenthesis would make a new placeholder, which is free to be any type. A ' may
+// only be at a name's ends, as in 'a', since 'a'b is two items with a space missing.
 fn is_placeholder_name(name: Str) -> Bool { name.trim_chars("'").chars.all(is_name_char) }
 
 fn is_name_char(c: Char) -> Bool {

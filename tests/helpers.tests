@@ -39,7 +39,7 @@ const dictionary: Map<Text, Text> = Map.of_pairs([
   ("pad", "text int -- text"),
   ("one", "-- int"),
   ("hello", "-- text"),
-  ("null", "-- 'a"),
+  ("null", "-- '?a"),
 ])
 
 // Looks up each word of a program such as "dup add".

@@ -13,6 +13,31 @@ fn complaint_about(text: Str) -> Text {
   "{effect(text)}" catch e { "{e}" }
 }
 
+test "an output that no input has is refused without the mark" {
+  expect effect("'item -- 'itme") fails :missing_mark("'itme")
+  expect effect("'a 'b -- 'b 'A") fails :missing_mark("'A")
+  expect effect("-- '?a 'a") fails :missing_mark("'a")
+  expect effect("number -- 'number") fails :missing_mark("'number")
+}
+
+expect complaint_about("'item -- 'itme")
+  == "no input has the placeholder 'itme, so if it's meant to fit any type, write '?itme"
+
+test "the spelling that the failure suggests is accepted" {
+  word = each("'a", "''a", "'a'", "''", "'--", "'größe")
+  suggested = complaint_about("-- {word}").cut_last(' ').1 else ""
+  expect suggested == "'?{word[1..]}"
+  expect "{effect("-- {suggested}")}" == "( -- '?a )"
+}
+
+test "the -- is checked first, and then the words from the left" {
+  expect effect("'a -- 'b nubmer") fails :missing_mark("'b")
+  expect effect("'a -- nubmer 'b") fails :unknown_type("nubmer")
+  expect effect("-- 'b --") fails :second_separator
+  expect effect("'?a nubmer --") fails :misplaced_mark("'?a")
+  expect effect("'?a") fails :no_separator
+}
+
 test "a marked output fits whichever type is needed" {
   expect effect("-- '?null") == Effect<Kind>.new([], [:placeholder("null")])
 

@@ -7,7 +7,7 @@ fn merged(first: Str, second: Str) -> Text {
 
 expect merged("int -- int", "int -- int") == "( int -- int )"
 expect merged("'a text -- 'a", "int 'b -- int") == "( int text -- int )"
-expect merged("-- 'a", "-- int") == "( -- int )"
+expect merged("-- '?a", "-- int") == "( -- int )"
 
 // The result could be either item, so they need the same type.
 expect merged("'a 'b -- 'a", "'a 'b -- 'b") == "( 'a 'a -- 'a )"

@@ -68,7 +68,8 @@ test "a word is read just as it's spelled, and is printed so that it reads back"
   (taken, input) = odd_words[each(0..odd_words.size)]
   (left, output) = odd_words[each(0..odd_words.size)]
   effect = Effect<Text>.new([input], [output])
-  expect parsed_freely("( {taken} -- {left} )") == effect
+  written = if output is :placeholder(name) and output != input { "'?{name}" } else { left }
+  expect parsed_freely("( {taken} -- {written} )") == effect
   expect parsed_freely("{effect}") == effect
 }
 
