@@ -36,4 +36,12 @@ fn main() {
   names = List.filled_by(count, at => "'item{at}")
   shift = step("{names.join(" ")} -- {names[1..].join(" ")} int")
   check("a wide loop", repeat(shift).outputs() == List.filled(count, :known("int")))
+
+  // Each output has to be looked up among all of the inputs.
+  inputs = names.join(" ")
+  marked = step("{inputs} -- {inputs.replace("'", "'?new-")} {inputs}").effect
+  check("many marks", "{marked}".count("?") == count and step("{marked}").effect == marked)
+
+  slip = "{step("{inputs} -- {inputs} 'itme").effect}" catch e { "{e}" }
+  check("a late slip", slip.starts_with("no input has the placeholder 'itme,"))
 }

@@ -1,6 +1,6 @@
 // The ? that marks an output whose placeholder no input has.
 
-import ../stackeffects { Effect, Item, Step, compose, merge, repeat }
+import ../stackeffects { Effect, Item, NotationError, Step, compose, merge, repeat }
 import ./helpers { Shape, effect_of, parsed, steps_of }
 
 type Kind = number | flag
@@ -121,5 +121,60 @@ test "however an effect was made, it's printed with the right marks and reads ba
 
     read_back = parsed("{made}")
     expect read_back.inputs() == made.inputs() and read_back.outputs() == made.outputs()
+  }
+}
+
+type Reading = accepted(Effect<Kind>) | refused(NotationError)
+
+// Each word, with the item that it spells, or else the failure that it gets anywhere.
+type Meaning = item(Item<Kind>) | marked(Item<Kind>) | wrong(NotationError)
+
+const vocabulary: List<(Text, Meaning)> = [
+  ("number", :item(:known(:number))),
+  ("'a", :item(:placeholder("a"))),
+  ("'A", :item(:placeholder("A"))),
+  ("'?a", :marked(:placeholder("a"))),
+  ("'?A", :marked(:placeholder("A"))),
+  ("'?", :wrong(:bad_placeholder("'?"))),
+  ("nubmer", :wrong(:unknown_type("nubmer"))),
+]
+
+// A slow, plain reader, which shares no code with Effect.parse.
+fn plain_reading(words: [(Text, Meaning)], input_count: Int) -> Reading {
+  var items = List<Item<Kind>>()
+  for at, (word, meaning) in words {
+    match meaning {
+      :wrong(failure) => return :refused(failure)
+      :item(item) => {
+        if at >= input_count and item is :placeholder(_) and not items[..input_count].has(item) {
+          return :refused(:missing_mark(word))
+        }
+
+        items.push(item)
+      }
+      :marked(item) => {
+        if at < input_count or items[..input_count].has(item) {
+          return :refused(:misplaced_mark(word))
+        }
+
+        items.push(item)
+      }
+    }
+  }
+
+  :accepted(Effect.new(items[..input_count], items[input_count..]))
+}
+
+test "every effect of up to five words is read as the plain reader has it" {
+  size = each(0..=5)
+  for choice in 0..vocabulary.size.pow(size) {
+    words =
+      List.filled_by(size, at => vocabulary[choice / vocabulary.size.pow(at) % vocabulary.size])
+    spelled = words.map(word => word.0)
+    for middle in 0..=size {
+      text = "{spelled[..middle].join(" ")} -- {spelled[middle..].join(" ")}"
+      reading = Reading.accepted(effect(text)) catch e { Reading.refused(e) }
+      expect reading == plain_reading(words, middle)
+    }
   }
 }
