@@ -73,18 +73,20 @@ Each call takes time in near proportion to the size of its steps and its result,
 - A mismatch's position is the deepest one on its side that can't fit. Whenever the items under it fit, the two types there are its `expected` and `found`, in that order. Its side is `:outputs` only if the step can take its inputs.
 - An `Unbalanced` gives the first branch whose change in depth isn't that of branch 0, or a loop's body whose change isn't 0, with its name and both changes.
 - Those three calls always end, and no index is ever out of range. A depth is checked at run time, and panics if it passes 2^56.
+- In an effect that `Effect.parse` accepts, every output was written as a type, or has the type of an input that was written with the very same word, or was marked and shares its placeholder with no input.
 
 ## Where the proofs stop
 - The code is generic, but each proof is checked with a plain variant or Int as the type of types.
 - Your type's `==` has to be a true equality, and nothing checks that. A float's NaN doesn't equal itself, and an `equals` of your own might let `any` equal two types that differ. With either, how steps are grouped can decide whether they're accepted. Use a placeholder for any type.
 - Each step is taken at its word. Nothing checks that your operation does what its effect says.
 - "Allows" and "can run" are about some choice of types. An output such as the one in `( -- '?a )` counts as having whichever type is needed.
-- They end at `Effect.new` and at the values that the calls return, so they don't cover text.
+- Apart from that one rule about `Effect.parse`, which starts from the text's words, they end at `Effect.new` and at the values that the calls return.
 
 meaning.stet and slots.stet define the claims' terms, and laws.stet has the claims that compare several calls.
 
 ## What's only tested
-- Reading and printing the notation, and the wording of failures.
+- The rest of reading the notation: splitting it into words, looking up types, that a good effect is accepted, and which failure a bad one gets. tests/marks.tests compares `Effect.parse` with a plain reader, on every short effect that seven words can make.
+- Printing, that what's printed reads back, and the wording of failures.
 - Speed. tests/cost.tests puts many small steps beside a deep one, and test/large.stet checks the answers for programs of up to a million steps. They'd notice if a step cost as much as the stack is deep, but not a small slowdown.
 
 In case a claim says the wrong thing, the answers of `compose`, `merge` and `repeat` are also compared with a plain checker. It's given every pair of small steps, generated programs, and nested ones whose steps are the results of other calls.

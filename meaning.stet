@@ -80,6 +80,33 @@ spec fn nth_name(number: Int) -> [u8] {
   [u8('a' + number % 26)] + if number < 26 { [] } else { decimal(number / 26) }
 }
 
+// Whether a word is a type's name, or else is a ' and a placeholder's name, with a ? between them
+// just if it's to be marked.
+spec fn spells<T: Owned>(word: Str, item: Item<T>, is_marked: Bool) -> Bool {
+  match item {
+    :known(_) => word == "'" or not word.starts_with("'")
+    :placeholder(name) => word.starts_with("'?") == is_marked
+      and word.bytes == (if is_marked { "'?".bytes } else { "'".bytes }) + name.bytes
+  }
+}
+
+// Whether there's a word for each item, on its side of the --, and each output is a type that its
+// word names, is marked and unlike every input, or is like an input that has the very same word.
+spec fn Effect.is_read_from(self, words: [Str]) -> Bool {
+  middle = @input_count()
+  words.size == @slots.size + 1 and words[middle] == "--" and every at in middle..@slots.size {
+    word = words[at + 1]
+    match @slots[at] {
+      :known(_) => word == "'" or not word.starts_with("'")
+      :like(first) => if word.starts_with("'?") {
+        first >= middle
+      } else {
+        first < middle and words[first] == word
+      }
+    }
+  }
+}
+
 // The stack before each step, and then the stack at the end.
 spec data Trace<T: Owned + Copy + Equal> { stacks: List<Row<T>> }
 

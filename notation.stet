@@ -36,6 +36,9 @@ NotationError is Shown {
 // An output that no input has must be marked, as in '?a, so that a misspelled placeholder can't
 // pass for one that fits any type.
 pub fn Effect.parse(text: Str, type_named: fn(Str) -> T?) -> Effect<T> fails NotationError {
+  // Every output is a named type, has the type of one of the inputs, or was marked.
+  claim if succeeds { result.is_read_from(words_inside(text)) }
+
   words = words_inside(text)
   middle = words.find(separator) else fail :no_separator
   if words[middle + 1..].has(separator) { fail :second_separator }
@@ -55,6 +58,10 @@ fn words_inside(text: Str) -> List<Str> {
 fn is_paired(word: Str) -> Bool { word.count("(") == word.count(")") }
 
 fn parse_inputs<T: Owned>(words: [Str], type_named: fn(Str) -> T?) -> List<Item<T>> {
+  claim if succeeds {
+    result.size == words.size and every at, item in result { spells(words[at], item, false) }
+  }
+
   var items = List<Item<T>>()
   for word in words {
     items.push(parse_item(word, type_named))
@@ -64,18 +71,29 @@ fn parse_inputs<T: Owned>(words: [Str], type_named: fn(Str) -> T?) -> List<Item<
   items
 }
 
-fn parse_outputs<T: Owned>(
+fn parse_outputs<T: Owned + Equal>(
   words: [Str],
   inputs: [Item<T>],
   type_named: fn(Str) -> T?,
 ) -> List<Item<T>> {
+  claim if succeeds {
+    result.size == words.size
+      and every at, item in result { spells(words[at], item, not inputs.has(item)) }
+  }
+
   var input_names = Set<Str>()
-  for input in inputs {
+  for at, input in inputs {
+    invariant every name: Text {
+      input_names.has(name) == inputs[..at].has(:placeholder(name))
+    }
+
     if input is :placeholder(name) { input_names.add(name) }
   }
 
   var items = List<Item<T>>()
   for word in words {
+    invariant every at, item in items { spells(words[at], item, not inputs.has(item)) }
+
     item = parse_item(word, type_named)
     if item is :placeholder(name) {
       is_marked = word.starts_with(marked_prefix)
@@ -91,6 +109,8 @@ fn parse_outputs<T: Owned>(
 }
 
 fn parse_item<T: Owned>(word: Str, type_named: fn(Str) -> T?) -> Item<T> {
+  claim if succeeds { spells(word, result, word.starts_with("'?")) }
+
   if word == "'" or not word.starts_with("'") {
     return :known(type_named(word) else fail NotationError.unknown_type(word))
   }
