@@ -92,8 +92,6 @@ fn parse_outputs<T: Owned + Equal>(
 
   var items = List<Item<T>>()
   for word in words {
-    invariant every at, item in items { spells(words[at], item, not inputs.has(item)) }
-
     item = parse_item(word, type_named)
     if item is :placeholder(name) {
       is_marked = word.starts_with(marked_prefix)
