@@ -76,7 +76,7 @@ Each call takes time in near proportion to the size of its steps and its result,
 - In an effect that `Effect.parse` accepts, every output was written as a type, or has the type of an input that was written with the very same word, or was marked and shares its placeholder with no input.
 
 ## Where the proofs stop
-- The code is generic, but each proof is checked with a plain variant or Int as the type of types. The one about `Effect.parse` is checked with the lookup functions that the demo and the script pass to it.
+- The code is generic, but each proof is checked with a plain variant or Int as the type of types. The one about `Effect.parse` is checked with the lookup function that the demo passes to it, and not with yours.
 - Your type's `==` has to be a true equality, and nothing checks that. A float's NaN doesn't equal itself, and an `equals` of your own might let `any` equal two types that differ. With either, how steps are grouped can decide whether they're accepted. Use a placeholder for any type.
 - Each step is taken at its word. Nothing checks that your operation does what its effect says.
 - "Allows" and "can run" are about some choice of types. An output such as the one in `( -- '?a )` counts as having whichever type is needed.
