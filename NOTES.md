@@ -1,7 +1,7 @@
 # Notes
 
 ## Open questions about the spec
-There are none.
+- Which loop does `top:, body, branch top` spell out? Both ways into `top` have to bring the same types, so its effect is that of `repeat(body)`. That can be narrower than the body composed with `repeat(body)`, which lets the first pass have types of its own: with a body of `( 'a -- number )`, the routine needs a `number`. The alternative is to check a line once for each way into it, which the ticket rules out.
 
 ## Rules that must always hold
 1. Steps that are accepted really fit together, and the effect that I get describes just the stacks that they can take and leave. Steps that fit are never refused.
@@ -9,9 +9,11 @@ There are none.
 3. What I call my placeholders makes no difference, and a name in one step has nothing to do with the same name in another.
 4. After a branch or a loop, the stack has the same depth and types whichever way the program went.
 5. With the inputs that are reported, the stack never runs out, and never grows past the greatest depth.
-6. A mismatch names the first step that doesn't fit, the stack position, and the two types.
+6. A mismatch names the first step that doesn't fit, the stack position, and the two types. In a routine, that's the first in the order in which its lines are taken.
 7. In an effect read from the notation, every output is a type that I named, has the type of one of the inputs, or is one that I marked.
 8. Whatever effect I print reads back with the same inputs and outputs, under README.md's conditions on how types print.
+9. Whichever way an accepted routine goes, each line finds the stack that's reported for it.
+10. A routine that only spells out a sequence, a choice or a loop has the effect that composing, merging or repeating gives, or both are refused.
 
 ## Other rules
 - If a step has several items that don't fit, the mismatch is about the deepest of its inputs, or if those fit, the deepest item that it leaves. A placeholder is expected to keep the type of the deepest item that it meets.
@@ -32,3 +34,13 @@ There are none.
 - The mark isn't part of the name, and needs a name after it. So `'?'a` is the marked form of `''a`, and `'?` is a bad placeholder. A word with a bad name is refused for that, whether or not its mark belongs.
 - A printed effect has the mark on just the outputs that need it. `Effect.new`, `inputs()`, `outputs()` and an item printed by itself have no marks.
 - `Effect.parse` checks the `--` first. After that, its failure is about the first wrong word from the left.
+- A routine's labels are checked first, then all of its depths, and then its types. A line that can't be reached is only checked for its label names.
+- Of the labels that are defined again or never defined, the one on the earliest line is blamed, and in a branch, the first such name.
+- Label names are compared exactly, and any text will do. A label named `end` isn't the routine's end.
+- For depths, and again for types, each line is taken once: always the earliest that's been reached and not yet taken. It hands its stack to its labels in their order, and then to the next line. The first failure that's met is given.
+- Where two ways disagree, what was there first is the expected one, and the position is the deepest that can't fit. A way that goes past the last line is handed over by that line.
+- A branch with no labels just goes on to the next line.
+- Ways that abort or never end count toward a routine's inputs, their types and its greatest depth, and so toward its effect.
+- A limit on the inputs only decides whether there's an underflow, whose count of items is from a start at the limit. It changes nothing in an accepted routine's report.
+- In the stack before a line, placeholders that the inputs or the effect have keep their names. Others take the next letters, from the bottom up, afresh for each line.
+- Asking about a line that the routine doesn't have is the caller's mistake, and panics.
