@@ -53,3 +53,17 @@ pub data NoBranches {}
 NoBranches is Shown {
   fn text(self) -> Text { "there are no branches to merge" }
 }
+
+// An earlier line of the routine already defines this label.
+pub data DuplicateLabel { label: Text, line: Size }
+
+DuplicateLabel is Shown {
+  fn text(self) -> Text { "the label {@label} (line {@line}) is already defined" }
+}
+
+// A jump or a branch names a label that no line of the routine defines.
+pub data UndefinedLabel { label: Text, line: Size }
+
+UndefinedLabel is Shown {
+  fn text(self) -> Text { "the label {@label} (line {@line}) isn't defined" }
+}

@@ -9,6 +9,7 @@ must only panic explicitly
 
 part combining
 part laws
+part lines
 part meaning
 part notation
 part problems
