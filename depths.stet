@@ -42,7 +42,11 @@ pub fn Depths.or_else(self, other: Depths) -> Depths {
 
 // The same work, with some more items lying untouched underneath.
 fn Depths.on_top_of(self, count: Size) -> Depths {
-  // Each of these items was once in memory, so it would take years of calls to count this many.
-  greatest = Size.of(@greatest + count) else panic("a stack is more than 2^56 items deep")
+  greatest = checked_depth(@greatest + count)
   Depths { before: @before + count, after: @after + count, greatest }
+}
+
+// Each of these items was once in memory, so it would take years of calls to count too many.
+pub fn checked_depth(count: Int) -> Size {
+  Size.of(count) else panic("a stack is more than 2^56 items deep")
 }

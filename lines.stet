@@ -45,3 +45,12 @@ fn first_definitions<T: Owned + Copy + Equal>(lines: [Line<T>]) -> Map<Str, Size
 fn look_up(labels: Map<Str, Size>, label: Str, line: Size) -> Size {
   labels.get(label) else fail UndefinedLabel { label, line }
 }
+
+// Any other line can only be reached from the one before it.
+fn junction_at<T: Owned + Copy + Equal>(lines: [Line<T>], at: Size) -> Junction {
+  match lines.get(at) {
+    some(:label(name)) => :label(name)
+    some(_) => panic("ways only meet at a label or at the end")
+    none => :end
+  }
+}

@@ -67,3 +67,38 @@ pub data UndefinedLabel { label: Text, line: Size }
 UndefinedLabel is Shown {
   fn text(self) -> Text { "the label {@label} (line {@line}) isn't defined" }
 }
+
+// A step needs more items than there are, if the routine starts with as many as its limit allows.
+pub data Underflow { step: Text, line: Size, needed: Size, available: Int }
+
+Underflow is Shown {
+  fn text(self) -> Text {
+    "{@step} (line {@line}) needs {@needed.with_noun("item", "items")}, but finds {@available}"
+  }
+}
+
+// A place where several ways through a routine can meet.
+pub type Junction = label(Text) | end
+
+Junction is Shown {
+  fn text(self) -> Text {
+    match self {
+      :label(name) => "the label {name}"
+      :end => "the routine's end"
+    }
+  }
+}
+
+// Two ways to one place have changed the depth by different amounts since the routine's start.
+pub data DepthConflict {
+  at: Junction,
+  line: Size,     // The line that handed over the second stack.
+  expected: Int,  // The change on the way that got there first.
+  found: Int,
+}
+
+DepthConflict is Shown {
+  fn text(self) -> Text {
+    "{@at} expects a change in depth of {@expected}, but line {@line} brings {@found}"
+  }
+}

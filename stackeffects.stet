@@ -13,6 +13,7 @@ part lines
 part meaning
 part notation
 part problems
+part routines
 part proofs/grouping
 part proofs/loops
 part proofs/mismatches
@@ -20,8 +21,9 @@ part proofs/names
 part proofs/runs
 
 import unicode
-import ./depths { Depths }
+import ./depths { Depths, checked_depth }
 import ./draft { Draft, Misfit, allows_something }
+import ./order { taking_order }
 import ./slots { Row, Slot, can_turn, differ_only_on_top, fits, has_at, is_canonical, match_below }
 
 // A placeholder stands for any type, but for the same one wherever its effect uses that name.
