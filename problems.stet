@@ -8,7 +8,7 @@ pub type Side = draft.Side
 // One place on the stack would have to have two different types.
 pub data Mismatch<T: Owned> {
   step: Text,  // The step's name.
-  index: Size,  // Where the step is in the list that was given. A loop's body is step 0.
+  index: Size,  // Where the step is in the list or the routine. A loop's body is step 0.
   side: Side,  // Whether the item is on the stack that the step finds, or the one that it leaves.
   position: Size,  // How far the item is from the top of that stack, which is 0.
   expected: T,
@@ -92,7 +92,7 @@ Junction is Shown {
 // Two ways to one place have changed the depth by different amounts since the routine's start.
 pub data DepthConflict {
   at: Junction,
-  line: Size,     // The line that handed over the second stack.
+  line: Size,     // The line that handed over the later stack.
   expected: Int,  // The change on the way that got there first.
   found: Int,
 }
@@ -100,5 +100,20 @@ pub data DepthConflict {
 DepthConflict is Shown {
   fn text(self) -> Text {
     "{@at} expects a change in depth of {@expected}, but line {@line} brings {@found}"
+  }
+}
+
+// Two ways to one place would give one item on the stack two different types.
+pub data TypeConflict<T: Owned> {
+  at: Junction,
+  line: Size,      // The line that handed over the later stack.
+  position: Size,  // How far the item is from the top of the stack, which is 0.
+  expected: T,     // The type that was there first.
+  found: T,
+}
+
+TypeConflict<T: Owned + Shown> is Shown {
+  fn text(self) -> Text {
+    "{@at} expects {@expected} at stack position {@position}, but line {@line} brings {@found}"
   }
 }

@@ -3,27 +3,52 @@ part of stackeffects
 // Checks a flat list of lines, with labels, jumps and returns.
 
 // What's known about a routine that was accepted.
-pub type Report<T: Owned + Copy + Equal> { room: Room }
+pub type Report<T: Owned + Copy + Equal> {
+  room: Room,
+  slots: List<Slot<T>>,  // The inputs, and then the outputs if there are any.
+  can_end: Bool,
+}
 
 // What the stack needs on every way through a routine, including those that abort or never end.
 type Room { inputs: Size, greatest: Size } where inputs <= greatest
 
-// Checks a routine's labels, and then its depths. It starts at line 0, with at most `max_inputs`
-// items if that's given.
+// The stack just before each line and then at the end, or none where that can't be reached.
+type Layout<T: Owned + Copy + Equal> { stacks: Stacks<T>, before: List<Stack?> }
+
+// Checks a routine's labels, then all of its depths, and then its types. It starts at line 0, with
+// at most `max_inputs` items if that's given.
 pub fn check_routine<T: Owned + Copy + Equal>(
   lines: [Line<T>],
   max_inputs: Size? = none,
-) -> Report<T> fails DuplicateLabel | UndefinedLabel | Underflow | DepthConflict {
+) -> Report<T>
+    fails DuplicateLabel | UndefinedLabel | Underflow | DepthConflict | Mismatch<T> | TypeConflict<T> {
   exits = find_exits(lines)
   order = taking_order(exits)
-  Report { room: check_depths(lines, exits, order, max_inputs) }
+  room = check_depths(lines, exits, order, max_inputs)
+  var layout = check_types(lines, exits, order, room.inputs)
+  ends = [layout.before[0], layout.before[lines.size]].filter_map(stack => stack)
+  Report {
+    room,
+    slots: layout.stacks.describe(ends),
+    can_end: layout.before[lines.size] is not none,
+  }
 }
+
+// The items that have to be on the stack at the start, named as an effect's are.
+pub fn Report.inputs(self) -> List<Item<T>> { with_names(@slots[..@input_count()]) }
 
 // The depth that the stack needs to have at the start.
 pub fn Report.input_count(self) -> Size { @room.inputs }
 
 // The most items that are ever on a stack that starts with just the inputs.
 pub fn Report.greatest_depth(self) -> Size { @room.greatest }
+
+// Returns what the routine does to the stack, or none if its end can't be reached.
+pub fn Report.effect(self) -> Effect<T>? {
+  if not @can_end { return none }
+  after = @slots.size - @room.inputs
+  Effect { slots: @slots, depths: Depths { before: @room.inputs, after, greatest: @room.greatest } }
+}
 
 fn check_depths<T: Owned + Copy + Equal>(
   lines: [Line<T>],
@@ -57,4 +82,35 @@ fn check_depths<T: Owned + Copy + Equal>(
   }
 
   Room { inputs, greatest: checked_depth(inputs + rise) }
+}
+
+fn check_types<T: Owned + Copy + Equal>(
+  lines: [Line<T>],
+  exits: [List<Size>],
+  order: [Size],
+  input_count: Size,
+) -> Layout<T> fails Mismatch<T> | TypeConflict<T> {
+  var stacks = Stacks<T>.new(), before = List<Stack?>.filled(lines.size + 1, none)
+  before[0] = stacks.add_free(input_count)
+  for line in order {
+    var stack = before[line] else panic("a line is reached before it's taken")
+    if lines[line] is :step(step) {
+      stack = stacks.run(stack, step.effect.slots, step.effect.input_count()) catch clash {
+        fail mismatch(step.name, line, Misfit { side: :inputs, clash })
+      }
+    }
+
+    for next in exits[line] {
+      if before[next] is some(earlier) {
+        stacks.join(earlier, stack) catch clash {
+          Clash { position, expected, found } = clash
+          fail TypeConflict { at: junction_at(lines, next), line, position, expected, found }
+        }
+      } else {
+        before[next] = stack
+      }
+    }
+  }
+
+  Layout { stacks, before }
 }

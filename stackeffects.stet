@@ -25,6 +25,8 @@ import ./depths { Depths, checked_depth }
 import ./draft { Draft, Misfit, allows_something }
 import ./order { taking_order }
 import ./slots { Row, Slot, can_turn, differ_only_on_top, fits, has_at, is_canonical, match_below }
+import ./solver { Clash }
+import ./stacks { Stack, Stacks }
 
 // A placeholder stands for any type, but for the same one wherever its effect uses that name.
 pub type Item<T: Owned> = known(T) | placeholder(Text)
