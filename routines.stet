@@ -3,17 +3,14 @@ part of stackeffects
 // Checks a flat list of lines, with labels, jumps and returns.
 
 // What's known about a routine that was accepted.
-pub type Report<T: Owned + Copy + Equal> {
-  room: Room,
-  slots: List<Slot<T>>,  // The inputs, and then the outputs if there are any.
-  can_end: Bool,
-}
+pub type Report<T: Owned + Copy + Equal> { room: Room, layout: Layout<T> }
 
 // What the stack needs on every way through a routine, including those that abort or never end.
 type Room { inputs: Size, greatest: Size } where inputs <= greatest
 
 // The stack just before each line and then at the end, or none where that can't be reached.
 type Layout<T: Owned + Copy + Equal> { stacks: Stacks<T>, before: List<Stack?> }
+  claim @stacks.is_finished()
 
 // Checks a routine's labels, then all of its depths, and then its types. It starts at line 0, with
 // at most `max_inputs` items if that's given.
@@ -25,17 +22,11 @@ pub fn check_routine<T: Owned + Copy + Equal>(
   exits = find_exits(lines)
   order = taking_order(exits)
   room = check_depths(lines, exits, order, max_inputs)
-  var layout = check_types(lines, exits, order, room.inputs)
-  ends = [layout.before[0], layout.before[lines.size]].filter_map(stack => stack)
-  Report {
-    room,
-    slots: layout.stacks.describe(ends),
-    can_end: layout.before[lines.size] is not none,
-  }
+  Report { room, layout: check_types(lines, exits, order, room.inputs) }
 }
 
 // The items that have to be on the stack at the start, named as an effect's are.
-pub fn Report.inputs(self) -> List<Item<T>> { with_names(@slots[..@input_count()]) }
+pub fn Report.inputs(self) -> List<Item<T>> { with_names(@layout.describe([0])) }
 
 // The depth that the stack needs to have at the start.
 pub fn Report.input_count(self) -> Size { @room.inputs }
@@ -45,9 +36,29 @@ pub fn Report.greatest_depth(self) -> Size { @room.greatest }
 
 // Returns what the routine does to the stack, or none if its end can't be reached.
 pub fn Report.effect(self) -> Effect<T>? {
-  if not @can_end { return none }
-  after = @slots.size - @room.inputs
-  Effect { slots: @slots, depths: Depths { before: @room.inputs, after, greatest: @room.greatest } }
+  end = @line_count()
+  if @layout.before[end] is none { return none }
+  slots = @layout.describe([0, end])
+  after = slots.size - @room.inputs
+  Effect { slots, depths: Depths { before: @room.inputs, after, greatest: @room.greatest } }
+}
+
+pub fn Report.line_count(self) -> Size { @layout.before.size - 1 }
+
+// Returns the whole stack just before a line, for a start with just the inputs, or none if the line
+// can't be reached. Placeholders that the inputs or the effect have keep their names, and others
+// take the next letters.
+pub fn Report.stack_before(self, line: Size) -> List<Item<T>>? {
+  require line < @line_count()
+
+  if @layout.before[line] is none { return none }
+  var items = with_names(@layout.describe([0, @line_count(), line]))
+  items.split_off(@layout.describe([0, @line_count()]).size)
+}
+
+// Returns the stacks at some places as one row, leaving out those that can't be reached.
+fn Layout.describe(self, places: [Size]) -> List<Slot<T>> {
+  @stacks.describe(places.filter_map(place => @before[place]))
 }
 
 fn check_depths<T: Owned + Copy + Equal>(
@@ -112,5 +123,6 @@ fn check_types<T: Owned + Copy + Equal>(
     }
   }
 
+  stacks.finish()
   Layout { stacks, before }
 }

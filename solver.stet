@@ -173,6 +173,25 @@ pub fn Solver.describe(edit self, cells: [Cell]) -> List<Slot<T>> {
   }
 
   @flatten()
+  @describe_flat(cells)
+}
+
+// The same, for a solver that's been flattened, which it doesn't have to change or read all of.
+pub fn Solver.describe_flat(self, cells: [Cell]) -> List<Slot<T>> {
+  proved require is_flat(@slots)
+  proved require every cell in cells { cell < @slots.size }
+
+  claim result.size == cells.size and is_canonical(result)
+  claim every guess: Guess<T> {
+    if guess.solves(@slots) { fits(result, guess.types_of(cells)) }
+  }
+
+  claim every row: Row<T> {
+    if fits(result, row.types) {
+      any guess: Guess<T> { guess.solves(@slots) and guess.types_of(cells) == row.types }
+    }
+  }
+
   spec flat = resolved(@slots)
   proof resolving_keeps_solutions(@slots)
   var slots = List<Slot<T>>(), first_use = Map<Cell, Size>()
@@ -200,9 +219,7 @@ pub fn Solver.describe(edit self, cells: [Cell]) -> List<Slot<T>> {
   prove describes(slots, flat, cells)
   prove every row: Row<T> {
     if fits(slots, row.types) {
-      any guess: Guess<T> {
-        guess.solves(old @slots) and guess.types_of(cells) == row.types
-      }
+      any guess: Guess<T> { guess.solves(@slots) and guess.types_of(cells) == row.types }
     }
   } by {
     solution_is_right(slots, flat, cells, row.types)
@@ -212,7 +229,7 @@ pub fn Solver.describe(edit self, cells: [Cell]) -> List<Slot<T>> {
 }
 
 // Points every cell at its root. One pass is enough, since a cell is only ever like an earlier one.
-fn Solver.flatten(edit self) {
+pub fn Solver.flatten(edit self) {
   claim @slots.size == old @slots.size and is_flat(@slots)
   claim type_count(@slots) == type_count(old @slots)
   claim every guess: Guess<T> { guess.solves(@slots) == guess.solves(old @slots) }
@@ -233,7 +250,7 @@ spec fn is_root<T: Owned>(slots: [Slot<T>], cell: Int) -> Bool {
   0 <= cell < slots.size and if slots[cell] is :like(other) { other == cell }
 }
 
-spec fn is_flat<T: Owned>(slots: [Slot<T>]) -> Bool {
+pub spec fn is_flat<T: Owned>(slots: [Slot<T>]) -> Bool {
   every slot in slots {
     if slot is :like(parent) { is_root(slots, parent) }
   }

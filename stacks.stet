@@ -2,7 +2,7 @@
 // stack, so keeping one costs nothing however deep it is.
 
 import ./slots { Slot, points_back }
-import ./solver { Cell, Clash, Solver }
+import ./solver { Cell, Clash, Solver, is_flat }
 
 // Identifies one stack in a Stacks.
 pub type Stack = Size
@@ -56,9 +56,16 @@ pub fn Stacks.join(edit self, expected: Stack, found: Stack) fails Clash<T> {
   for (first, second) in pairs { @make_twins(first, second) }
 }
 
+// Gets ready for any number of calls to `describe`.
+pub fn Stacks.finish(edit self) { @solver.flatten() }
+
+pub spec fn Stacks.is_finished(self) -> Bool { is_flat(@solver.slots) }
+
 // Returns all that's known about the items of some stacks, as one row.
-pub fn Stacks.describe(edit self, stacks: [Stack]) -> List<Slot<T>> {
-  @solver.describe(stacks.flat_map(stack => @cells_of(stack)))
+pub fn Stacks.describe(self, stacks: [Stack]) -> List<Slot<T>> {
+  proved require @is_finished()
+
+  @solver.describe_flat(stacks.flat_map(stack => @cells_of(stack)))
 }
 
 fn Stacks.put_on(edit self, below: Stack, cells: [Cell]) -> Stack {
