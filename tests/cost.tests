@@ -1,7 +1,7 @@
 // Stet stops a test that takes too many steps, on any machine. These would be far past that limit
 // if a small step cost as much as a large one beside it.
 
-import ../stackeffects { Effect, Item, Step, compose, merge }
+import ../stackeffects { Effect, Item, Line, Step, check_routine, compose, merge }
 import ./helpers { Kind, parsed }
 
 const count = 100_000
@@ -17,4 +17,32 @@ test "small steps stay cheap, wherever a deep one is among them" {
 
   expect merge(steps) == deep
   expect compose(steps).depth_change() == steps.size * change
+}
+
+fn step(notation: Str) -> Line<Kind> { :step(parsed(notation).named(notation)) }
+
+test "labels stay cheap on a deep stack" {
+  push = step("-- int")
+  add = step("int int -- int")
+  var lines = List.filled(count, push)
+  for at in 0..count { lines.extend([:branch(["{at}"]), push, add, :label("{at}")]) }
+
+  report = check_routine(lines + List.filled(count, step("'a --")))
+  expect report.effect()?.outputs() == [] and report.greatest_depth() == count + 1
+  expect report.stack_before(3 * count) == ints(count)
+}
+
+test "deep stacks that were built apart stay cheap, however often they meet" {
+  names = List.filled_by(count, at => "{at}")
+  var lines: List<Line<Kind>> = [:branch(["other"])]
+  lines += List.filled(count, step("-- '?a")) + [:branch(names), :abort, :label("other")]
+  lines += List.filled(count, step("-- int")) + [:branch(names), :abort]
+  for name in names { lines.extend([:label(name), :return]) }
+
+  expect check_routine(lines).effect()?.outputs() == ints(count)
+}
+
+test "asking about a line doesn't cost as much as the routine" {
+  report = check_routine(List.filled(count, step("int -- int")))
+  for line in 0..count { expect report.stack_before(line) == ints(1) }
 }
