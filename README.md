@@ -1,6 +1,6 @@
 # stackeffects
 
-A Stet package that checks that the steps of a stack program fit together, as in a calculator, a bytecode or a stream of drawing commands. You describe each step by the items that it takes and leaves, with your own types and placeholders for any type. It composes steps, merges branches and checks loops, and reports the inputs needed, the outputs left and the greatest depth reached.
+A Stet package that checks that the steps of a stack program fit together, as in a calculator, a bytecode or a stream of drawing commands. You describe each step by the items that it takes and leaves, with your own types and placeholders for any type. It composes steps, merges branches, and checks loops and flat routines with jumps in them. It reports the inputs needed, the outputs left and the greatest depth reached.
 
 Add it to your program with `stet add PATH_TO_THIS_FOLDER local/stackeffects`.
 
@@ -26,7 +26,7 @@ fn main() {
 }
 ```
 
-[demo/main.stet](demo/main.stet) is a longer example, with an `if` and a `while`.
+[demo/main.stet](demo/main.stet) is a longer example, with an `if`, a `while` and a routine.
 
 ## Describing a step
 A type is any value of yours that can be copied and compared, such as a variant or a Text. Two types match if they're equal. A placeholder stands for a whole type, and for the same one throughout its own effect. Items are listed from the bottom of the stack to the top.
@@ -59,6 +59,67 @@ A branch or a loop doesn't take a condition by itself, so put a step such as `fl
 - `Unbalanced` has the `step`, its `index`, and the `expected` and `found` change in depth.
 
 Each call takes time in near proportion to the size of its steps and its result, however deep the stack gets, and `compose` checks a million in under a second. So give it a whole list, and not one more step at a time.
+
+## Checking a routine
+`check_routine(lines)` takes bytecode as it is: a flat list of lines, which are numbered from 0. It starts at line 0.
+
+```stet
+import local/stackeffects { Effect, Line, check_routine }
+
+type Kind = number | flag
+
+fn step(name: Str, notation: Str) -> Line<Kind> {
+  :step(Effect<Kind>.parse(notation, Kind.from_name).named(name))
+}
+
+fn main() {
+  lines: List<Line<Kind>> = [
+    step("dup", "'a -- 'a 'a"),
+    step("is-negative", "number -- flag"),
+    step("test", "flag --"),
+    :branch(["negative"]),
+    :return,
+    :label("negative"),
+    step("negate", "number -- number"),
+  ]
+
+  report = check_routine(lines)
+  if report.effect() is some(effect) { Console.print("{effect}") }  // ( number -- number )
+  if report.stack_before(2) is some(stack) { Console.print("{stack}") }  // [number, flag]
+
+  // dup (line 0) needs 1 item, but finds 0
+  _ = check_routine(lines, max_inputs: 0) catch e { Console.print("{e}") }
+}
+```
+
+| Line | Where it goes |
+|-|-|
+| `:step(step)` | To the next line. The step may come from any call, including another routine's effect. |
+| `:label(name)` | To the next line. The name is any text, and belongs to this routine alone. |
+| `:jump(name)` | To that label. |
+| `:branch(names)` | To any of those labels, or to the next line. It takes no condition by itself. |
+| `:return` | To the routine's end, as going past the last line does. |
+| `:abort` | Nowhere, whatever is on the stack. |
+
+Every way into a label has to bring the same depth and types, and so does every way to the end. Placeholders are narrowed just as far as that needs. A line that can't be reached is only checked for its label names. If your machine starts a routine with few items or none, give that number as `max_inputs`. It changes nothing in an accepted routine's `Report`.
+
+| Call | What it gives |
+|-|-|
+| `report.inputs()`, `input_count()`, `greatest_depth()` | What the stack needs. Ways that abort or never end count too. |
+| `report.effect()` | The routine's effect, or none if its end can't be reached. |
+| `report.stack_before(line)` | The whole stack just before a line, for a start with just the inputs, or none if the line can't be reached. Placeholders that the inputs or the effect have keep their names. The line has to be less than `report.line_count()`. |
+
+Labels are checked first, then all depths, and then types. Each failure has a type of its own.
+
+| Failure | What it has |
+|-|-|
+| `DuplicateLabel`, `UndefinedLabel` | The `label`, and the earliest `line` that defines one again or names one that's missing. |
+| `Underflow` | The `step`, its `line`, and how many items are `needed` and `available`, from a start with `max_inputs`. |
+| `DepthConflict` | Where two ways meet (`at` is `:label(name)` or `:end`), the `line` that handed over the later stack, and the `expected` and `found` change in depth since the start. |
+| `Mismatch` | The same as from `compose`, with the step's line as its `index`. |
+| `TypeConflict` | `at` and `line`, the deepest `position` that can't fit, and the `expected` and `found` types. What was there first is expected. |
+
+A check takes time in near proportion to the routine's size, however deep the stack is at its labels, and a million lines take under a second. `stack_before` costs about as much as that stack and the effect are long.
 
 ## What's proved
 - `compose` accepts just the steps that can run one after another, and its result allows exactly the stacks that they can take and leave.

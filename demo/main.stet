@@ -1,5 +1,5 @@
 // A calculator that checks its definitions before it runs them.
-import stackeffects { Effect, Step, compose, merge, repeat }
+import stackeffects { Effect, Line, Step, check_routine, compose, merge, repeat }
 
 type Kind = number | flag
 
@@ -40,4 +40,21 @@ fn main() {
   _ = compose([less, constant, times]) catch e { Console.print("{e}") }
   _ = merge([negate, times]) catch e { Console.print("{e}") }
   _ = repeat(word("is-zero", "number -- flag")) catch e { Console.print("{e}") }
+
+  // The same abs as bytecode, which returns early.
+  var lines: List<Line<Kind>> = [
+    :step(condition),
+    :branch(["negative"]),
+    :return,
+    :label("negative"),
+    :step(negate),
+  ]
+
+  if check_routine(lines, max_inputs: 1).effect() is some(effect) {
+    report(effect.named("flat-abs"))
+  }
+
+  _ = check_routine(lines, max_inputs: 0) catch e { Console.print("{e}") }
+  lines.push(:step(dup))
+  _ = check_routine(lines) catch e { Console.print("{e}") }
 }

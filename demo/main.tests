@@ -1,6 +1,6 @@
 import system { FakeLog, FakeStdout }
 
-test "four definitions are accepted, and three mistakes are explained" {
+test "five definitions are accepted, and five mistakes are explained" {
   var stdout = FakeStdout.new()
   code = with Console = edit stdout, Log = FakeLog.new() { main() }
   expect code == 0
@@ -12,6 +12,9 @@ test "four definitions are accepted, and three mistakes are explained" {
     * (step 2) needs number at stack position 1, but finds flag
     * (step 1) has to change the depth by 0, but changes it by -1
     is-zero (step 0) has to leave number at stack position 0, but leaves flag
+    flat-abs ( number -- number ) needs 1, reaches 3
+    condition (line 0) needs 1 item, but finds 0
+    the routine's end expects a change in depth of 0, but line 5 brings 1
 
     """
 }
