@@ -10,7 +10,7 @@ type Room { inputs: Size, greatest: Size } where inputs <= greatest
 
 // The stack just before each line and then at the end, or none where that can't be reached.
 type Layout<T: Owned + Copy + Equal> { stacks: Stacks<T>, before: List<Stack?> }
-  claim @stacks.is_finished()
+  claim is_flat(@stacks.solver.slots)
 
 // Checks a routine's labels, then all of its depths, and then its types. It starts at line 0, with
 // at most `max_inputs` items if that's given.
@@ -26,7 +26,7 @@ pub fn check_routine<T: Owned + Copy + Equal>(
 }
 
 // The items that have to be on the stack at the start, named as an effect's are.
-pub fn Report.inputs(self) -> List<Item<T>> { with_names(@layout.describe([0])) }
+pub fn Report.inputs(self) -> List<Item<T>> { with_names(@layout.describe(@layout.cells_at(0))) }
 
 // The depth that the stack needs to have at the start.
 pub fn Report.input_count(self) -> Size { @room.inputs }
@@ -38,7 +38,7 @@ pub fn Report.greatest_depth(self) -> Size { @room.greatest }
 pub fn Report.effect(self) -> Effect<T>? {
   end = @line_count()
   if @layout.before[end] is none { return none }
-  slots = @layout.describe([0, end])
+  slots = @layout.describe(@layout.end_cells())
   after = slots.size - @room.inputs
   Effect { slots, depths: Depths { before: @room.inputs, after, greatest: @room.greatest } }
 }
@@ -52,14 +52,20 @@ pub fn Report.stack_before(self, line: Size) -> List<Item<T>>? {
   require line < @line_count()
 
   if @layout.before[line] is none { return none }
-  var items = with_names(@layout.describe([0, @line_count(), line]))
-  items.split_off(@layout.describe([0, @line_count()]).size)
+  ends = @layout.end_cells()
+  var items = with_names(@layout.describe(ends + @layout.cells_at(line)))
+  items.split_off(ends.size)
 }
 
-// Returns the stacks at some places as one row, leaving out those that can't be reached.
-fn Layout.describe(self, places: [Size]) -> List<Slot<T>> {
-  @stacks.describe(places.filter_map(place => @before[place]))
+// The cells of the stack before a line or at the end. There are none if it can't be reached.
+fn Layout.cells_at(self, place: Size) -> List<Cell> {
+  if @before[place] is some(stack) { @stacks.cells_of(stack) } else { [] }
 }
+
+// The cells of the inputs, and then of the outputs.
+fn Layout.end_cells(self) -> List<Cell> { @cells_at(0) + @cells_at(@before.size - 1) }
+
+fn Layout.describe(self, cells: [Cell]) -> List<Slot<T>> { @stacks.solver.describe_flat(cells) }
 
 fn check_depths<T: Owned + Copy + Equal>(
   lines: [Line<T>],

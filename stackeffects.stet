@@ -25,7 +25,7 @@ import ./depths { Depths, checked_depth }
 import ./draft { Draft, Misfit, allows_something }
 import ./order { taking_order }
 import ./slots { Row, Slot, can_turn, differ_only_on_top, fits, has_at, is_canonical, match_below }
-import ./solver { Clash }
+import ./solver { Cell, Clash, is_flat }
 import ./stacks { Stack, Stacks }
 
 // A placeholder stands for any type, but for the same one wherever its effect uses that name.

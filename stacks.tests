@@ -1,11 +1,15 @@
 const int = Slot<Text>.known("int")
 const text = Slot<Text>.known("text")
 
+fn Stacks.describe(edit self, stacks: [Stack]) -> List<Slot<T>> {
+  @finish()
+  @solver.describe_flat(stacks.flat_map(stack => @cells_of(stack)))
+}
+
 test "a step leaves a new stack, and narrows the one that it was given" {
   var stacks = Stacks<Text>.new()
   start = stacks.add_free(2)
   end = stacks.run(start, [int, text, :like(2)], 1)
-  stacks.finish()
   expect stacks.describe([start, end]) == [:like(0), int, :like(0), text, :like(4)]
   expect stacks.run(end, [int, :like(1)], 2) fails Clash {
     position: 1,
@@ -20,7 +24,6 @@ test "joining narrows both stacks, and those that share their items" {
   swapped = stacks.run(start, [:like(0), :like(1), :like(1), :like(0)], 2)
   taller = stacks.run(swapped, [int], 0)
   stacks.join(start, swapped)
-  stacks.finish()
   expect stacks.describe([taller]) == [:like(0), :like(0), int]
 }
 
@@ -43,7 +46,6 @@ test "deep stacks aren't walked again for each join" {
     stacks.join(left, right)
   }
 
-  stacks.finish()
   slots = stacks.describe([first, second])
   expect slots[..count] == slots[count..]
 }
