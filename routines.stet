@@ -4,13 +4,13 @@ part of stackeffects
 
 // What's known about a routine that was accepted.
 pub type Report<T: Owned + Copy + Equal> { room: Room, layout: Layout<T> }
+  claim is_flat(@layout.stacks.solver.slots)
 
 // What the stack needs on every way through a routine, including those that abort or never end.
 type Room { inputs: Size, greatest: Size } where inputs <= greatest
 
 // The stack just before each line and then at the end, or none where that can't be reached.
 type Layout<T: Owned + Copy + Equal> { stacks: Stacks<T>, before: List<Stack?> }
-  claim is_flat(@stacks.solver.slots)
 
 // Checks a routine's labels, then all of its depths, and then its types. It starts at line 0, with
 // at most `max_inputs` items if that's given.
@@ -19,10 +19,9 @@ pub fn check_routine<T: Owned + Copy + Equal>(
   max_inputs: Size? = none,
 ) -> Report<T>
     fails DuplicateLabel | UndefinedLabel | Underflow | DepthConflict | Mismatch<T> | TypeConflict<T> {
-  exits = find_exits(lines)
-  order = taking_order(exits)
-  room = check_depths(lines, exits, order, max_inputs)
-  Report { room, layout: check_types(lines, exits, order, room.inputs) }
+  handovers = list_handovers(find_exits(lines))
+  room = check_depths(lines, handovers, max_inputs)
+  Report { room, layout: check_types(lines, handovers, room.inputs) }
 }
 
 // The items that have to be on the stack at the start, named as an effect's are.
@@ -67,21 +66,22 @@ fn Layout.end_cells(self) -> List<Cell> { @cells_at(0) + @cells_at(@before.size 
 
 fn Layout.describe(self, cells: [Cell]) -> List<Slot<T>> { @stacks.solver.describe_flat(cells) }
 
+// A step has just one handover, so it's checked along with that, here and for its types.
 fn check_depths<T: Owned + Copy + Equal>(
   lines: [Line<T>],
-  exits: [List<Size>],
-  order: [Size],
+  handovers: [Handover],
   max_inputs: Size?,
 ) -> Room fails Underflow | DepthConflict {
   // How much the depth has changed since the start, just before each line and at the end.
   var changes = List<Int?>.filled(lines.size + 1, none), inputs: Size = 0, rise: Size = 0
   changes[0] = 0
-  for line in order {
-    var change = changes[line] else panic("a line is reached before it's taken")
-    if lines[line] is :step(step) {
+  for handover in handovers {
+    Handover { from, to } = handover
+    var change = changes[from] else panic("a line is reached before it's taken")
+    if lines[from] is :step(step) {
       needed = step.effect.input_count()
       if max_inputs is some(limit) and limit + change < needed {
-        fail Underflow { step: step.name, line, needed, available: limit + change }
+        fail Underflow { step: step.name, line: from, needed, available: limit + change }
       }
 
       inputs = checked_depth(max(inputs, needed - change))
@@ -89,13 +89,11 @@ fn check_depths<T: Owned + Copy + Equal>(
       change += step.effect.depth_change()
     }
 
-    for next in exits[line] {
-      if changes[next] is some(expected) and expected != change {
-        fail DepthConflict { at: junction_at(lines, next), line, expected, found: change }
-      }
-
-      changes[next] = change
+    if changes[to] is some(expected) and expected != change {
+      fail DepthConflict { at: junction_at(lines, to), line: from, expected, found: change }
     }
+
+    changes[to] = change
   }
 
   Room { inputs, greatest: checked_depth(inputs + rise) }
@@ -103,32 +101,31 @@ fn check_depths<T: Owned + Copy + Equal>(
 
 fn check_types<T: Owned + Copy + Equal>(
   lines: [Line<T>],
-  exits: [List<Size>],
-  order: [Size],
+  handovers: [Handover],
   input_count: Size,
 ) -> Layout<T> fails Mismatch<T> | TypeConflict<T> {
-  var stacks = Stacks<T>.new(), before = List<Stack?>.filled(lines.size + 1, none)
-  before[0] = stacks.add_free(input_count)
-  for line in order {
-    var stack = before[line] else panic("a line is reached before it's taken")
-    if lines[line] is :step(step) {
-      stack = stacks.run(stack, step.effect.slots, step.effect.input_count()) catch clash {
-        fail mismatch(step.name, line, Misfit { side: :inputs, clash })
-      }
-    }
+  var layout = Layout { stacks: Stacks<T>.new(), before: List.filled(lines.size + 1, none) }
+  layout.before[0] = layout.stacks.add_free(input_count)
+  for handover in handovers { layout.follow(lines, handover.from, handover.to) }
+  layout.stacks.finish()
+  layout
+}
 
-    for next in exits[line] {
-      if before[next] is some(earlier) {
-        stacks.join(earlier, stack) catch clash {
-          Clash { position, expected, found } = clash
-          fail TypeConflict { at: junction_at(lines, next), line, position, expected, found }
-        }
-      } else {
-        before[next] = stack
-      }
+fn Layout.follow(edit self, lines: [Line<T>], from: Size, to: Size)
+    fails Mismatch<T> | TypeConflict<T> {
+  var stack = @before[from] else panic("a line is reached before it's taken")
+  if lines[from] is :step(step) {
+    stack = @stacks.run(stack, step.effect.slots, step.effect.input_count()) catch clash {
+      fail mismatch(step.name, from, Misfit { side: :inputs, clash })
     }
   }
 
-  stacks.finish()
-  Layout { stacks, before }
+  if @before[to] is some(earlier) {
+    @stacks.join(earlier, stack) catch clash {
+      Clash { position, expected, found } = clash
+      fail TypeConflict { at: junction_at(lines, to), line: from, position, expected, found }
+    }
+  } else {
+    @before[to] = stack
+  }
 }

@@ -23,7 +23,7 @@ part proofs/runs
 import unicode
 import ./depths { Depths, checked_depth }
 import ./draft { Draft, Misfit, allows_something }
-import ./order { taking_order }
+import ./order { Handover, list_handovers }
 import ./slots { Row, Slot, can_turn, differ_only_on_top, fits, has_at, is_canonical, match_below }
 import ./solver { Cell, Clash, is_flat }
 import ./stacks { Stack, Stacks }
