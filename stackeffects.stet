@@ -14,7 +14,9 @@ part meaning
 part notation
 part problems
 part routines
+part ways
 part proofs/grouping
+part proofs/labels
 part proofs/loops
 part proofs/mismatches
 part proofs/names
