@@ -77,6 +77,8 @@ fn look_up(labels: Map<Text, Size>, names: [Text], line: Size) -> List<Size> fai
 
 // Any other line can only be reached from the one before it.
 fn junction_at<T: Owned + Copy + Equal>(lines: [Line<T>], at: Size) -> Junction {
+  claim at > lines.size or result.is_at(lines, at)
+
   match lines.get(at) {
     some(:label(name)) => :label(name)
     some(_) => panic("ways only meet at a label or at the end")

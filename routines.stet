@@ -72,12 +72,31 @@ fn check_depths<T: Owned + Copy + Equal>(
   handovers: [Handover],
   max_inputs: Size?,
 ) -> Room fails Underflow | DepthConflict {
+  proved require are_handovers(handovers, lines)
+
+  claim if succeeds {
+    is_balanced(lines)
+      and is_just_enough(lines, result.inputs, result.greatest)
+      and if max_inputs is some(limit) { result.inputs <= limit }
+  }
+
+  claim if fails Underflow(problem) { max_inputs is some(limit) and problem.is_about(lines, limit) }
+  claim if fails DepthConflict(problem) { problem.is_about(lines) and not is_balanced(lines) }
+
   // How much the depth has changed since the start, just before each line and at the end.
   var changes = List<Int?>.filled(lines.size + 1, none), inputs: Size = 0, rise: Size = 0
   changes[0] = 0
-  for handover in handovers {
+  proof way_starts(lines)
+  for at, handover in handovers {
+    invariant if max_inputs is some(limit) { inputs <= limit }
+    invariant has_only_real_visits(lines, changes, inputs, rise)
+    invariant every done in handovers[..at] {
+      is_measured(done, lines, changes) and has_room(done, lines, changes, inputs, rise)
+    }
+
     Handover { from, to } = handover
     var change = changes[from] else panic("a line is reached before it's taken")
+    spec visit = Visit { place: from, change }
     if lines[from] is :step(step) {
       needed = step.effect.input_count()
       if max_inputs is some(limit) and limit + change < needed {
@@ -89,6 +108,7 @@ fn check_depths<T: Owned + Copy + Equal>(
       change += step.effect.depth_change()
     }
 
+    proof way_continues(lines, visit, Visit { place: to, change })
     if changes[to] is some(expected) and expected != change {
       fail DepthConflict { at: junction_at(lines, to), line: from, expected, found: change }
     }
@@ -96,6 +116,7 @@ fn check_depths<T: Owned + Copy + Equal>(
     changes[to] = change
   }
 
+  proof measures_are_exact(lines, handovers, changes, inputs, rise)
   Room { inputs, greatest: checked_depth(inputs + rise) }
 }
 

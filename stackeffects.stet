@@ -21,6 +21,7 @@ part proofs/loops
 part proofs/mismatches
 part proofs/names
 part proofs/runs
+part proofs/ways
 
 import unicode
 import ./depths { Depths, checked_depth }

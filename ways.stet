@@ -55,3 +55,104 @@ spec fn goes_to<T: Owned + Copy + Equal>(lines: [Line<T>], from: Int, to: Int) -
       or (to == lines.size and lines[from] is :return)
       or (lines.get(to) is some(:label(name)) and lines[from].targets().has(name)))
 }
+
+// Any line but a step leaves the stack alone.
+spec fn depths_at<T: Owned + Copy + Equal>(lines: [Line<T>], place: Int) -> Depths {
+  if lines.get(place) is some(:step(step)) {
+    step.effect.depths
+  } else {
+    Depths { before: 0, after: 0, greatest: 0 }
+  }
+}
+
+// An arrival at a place, with how much the depth has changed since the start.
+spec data Visit { place: Int, change: Int }
+
+spec fn Visit.leads_to<T: Owned + Copy + Equal>(self, next: Visit, lines: [Line<T>]) -> Bool {
+  goes_to(lines, @place, next.place) and next.change == @change + depths_at(lines, @place).change()
+}
+
+spec data Way { visits: List<Visit> }
+
+spec fn Way.ends_with<T: Owned + Copy + Equal>(self, last: Visit, lines: [Line<T>]) -> Bool {
+  @visits.size > 0
+    and @visits[0] == Visit { place: 0, change: 0 }
+    and @visits[@visits.size - 1] == last
+    and every at in 1..@visits.size { @visits[at - 1].leads_to(@visits[at], lines) }
+}
+
+spec fn can_happen<T: Owned + Copy + Equal>(lines: [Line<T>], visit: Visit) -> Bool {
+  opaque
+
+  any way: Way { way.ends_with(visit, lines) }
+}
+
+spec fn can_reach<T: Owned + Copy + Equal>(lines: [Line<T>], place: Int) -> Bool {
+  any visit: Visit { visit.place == place and can_happen(lines, visit) }
+}
+
+// Whether all the ways to a place change the depth by the same amount.
+spec fn is_balanced<T: Owned + Copy + Equal>(lines: [Line<T>]) -> Bool {
+  every first: Visit, second: Visit {
+    if can_happen(lines, first) and can_happen(lines, second) and first.place == second.place {
+      first.change == second.change
+    }
+  }
+}
+
+// The fewest inputs with which the visit's line has all that it needs.
+spec fn Visit.inputs_needed<T: Owned + Copy + Equal>(self, lines: [Line<T>]) -> Int {
+  depths_at(lines, @place).before - @change
+}
+
+// How far above the start the stack gets, just before the visit's line or during it.
+spec fn Visit.rise<T: Owned + Copy + Equal>(self, lines: [Line<T>]) -> Int {
+  @change + depths_at(lines, @place).rise()
+}
+
+// Whether the stack never runs out or passes the greatest depth, whichever way the routine goes,
+// and neither number could be smaller.
+spec fn is_just_enough<T: Owned + Copy + Equal>(
+  lines: [Line<T>],
+  inputs: Int,
+  greatest: Int,
+) -> Bool {
+  (every visit: Visit {
+    if can_happen(lines, visit) {
+      visit.inputs_needed(lines) <= inputs and inputs + visit.rise(lines) <= greatest
+    }
+  })
+    and (any visit: Visit {
+      can_happen(lines, visit) and visit.inputs_needed(lines) == inputs
+    })
+    and any visit: Visit {
+      can_happen(lines, visit) and inputs + visit.rise(lines) == greatest
+    }
+}
+
+// Whether some way gets to the step with the items that are said to be available, and too few.
+spec fn Underflow.is_about<T: Owned + Copy + Equal>(self, lines: [Line<T>], limit: Int) -> Bool {
+  lines.get(@line) is some(:step(step))
+    and @step == step.name
+    and @needed == step.effect.input_count()
+    and 0 <= @available < @needed
+    and can_happen(lines, Visit { place: @line, change: @available - limit })
+}
+
+spec fn Junction.is_at<T: Owned + Copy + Equal>(self, lines: [Line<T>], place: Int) -> Bool {
+  match self {
+    :label(name) => lines.get(place) is some(line) and line.defines(name)
+    :end => place == lines.size
+  }
+}
+
+// Whether one way to the junction has the expected change, and one through the line has the other.
+spec fn DepthConflict.is_about<T: Owned + Copy + Equal>(self, lines: [Line<T>]) -> Bool {
+  @expected != @found and any last: Visit, place: Size {
+    last.place == @line
+      and can_happen(lines, last)
+      and last.leads_to(Visit { place, change: @found }, lines)
+      and @at.is_at(lines, place)
+      and can_happen(lines, Visit { place, change: @expected })
+  }
+}
