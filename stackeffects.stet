@@ -17,6 +17,7 @@ part routines
 part ways
 part proofs/grouping
 part proofs/labels
+part proofs/layouts
 part proofs/loops
 part proofs/mismatches
 part proofs/names
@@ -26,9 +27,9 @@ part proofs/ways
 import unicode
 import ./depths { Depths, checked_depth }
 import ./draft { Draft, Misfit, allows_something }
-import ./order { Handover, list_handovers }
+import ./order { Handover, has_exits_of, list_handovers }
 import ./slots { Row, Slot, can_turn, differ_only_on_top, fits, has_at, is_canonical, match_below }
-import ./solver { Cell, Clash, is_flat }
+import ./solver { Cell, Clash, Guess, is_flat, some_solution }
 import ./stacks { Stack, Stacks }
 
 // A placeholder stands for any type, but for the same one wherever its effect uses that name.

@@ -84,10 +84,9 @@ pub fn Stacks.run(edit self, stack: Stack, slots: [Slot<T>], input_count: Size) 
   proved require points_back(slots)
   proved require @has(stack) and input_count <= @depth_of(stack)
 
+  claim @extends(old self)
   claim if succeeds {
-    @extends(old self)
-      and @has(result)
-      and @depth_of(result) == @depth_of(stack) + slots.size - 2 * input_count
+    @has(result) and @depth_of(result) == @depth_of(stack) + slots.size - 2 * input_count
   }
 
   // However the types are filled in, the step can turn the one stack into the other.

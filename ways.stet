@@ -110,6 +110,12 @@ spec fn Visit.rise<T: Owned + Copy + Equal>(self, lines: [Line<T>]) -> Int {
   @change + depths_at(lines, @place).rise()
 }
 
+spec fn has_enough_inputs<T: Owned + Copy + Equal>(lines: [Line<T>], inputs: Int) -> Bool {
+  every visit: Visit {
+    if can_happen(lines, visit) { visit.inputs_needed(lines) <= inputs }
+  }
+}
+
 // Whether the stack never runs out or passes the greatest depth, whichever way the routine goes,
 // and neither number could be smaller.
 spec fn is_just_enough<T: Owned + Copy + Equal>(
@@ -154,5 +160,41 @@ spec fn DepthConflict.is_about<T: Owned + Copy + Equal>(self, lines: [Line<T>]) 
       and last.leads_to(Visit { place, change: @found }, lines)
       and @at.is_at(lines, place)
       and can_happen(lines, Visit { place, change: @expected })
+  }
+}
+
+// A whole stack of actual types for each place. Only those that can be reached matter.
+spec data Typing<T: Owned + Copy + Equal> { stacks: List<Row<T>> }
+
+spec fn Typing.at(self, place: Int) -> Row<T> { @stacks.get(place) else Row { types: [] } }
+
+spec fn Typing.start_depth(self) -> Int { @at(0).types.size }
+
+spec fn Line.allows(self, before: Row<T>, after: Row<T>) -> Bool {
+  if self is :step(step) { step.effect.allows(before, after) } else { before == after }
+}
+
+// Whether each line that's reached can turn its own stack into that of each place that it goes to.
+// Then whichever way the routine goes, every line finds its stack.
+spec fn Typing.suits(self, lines: [Line<T>]) -> Bool {
+  every from, line in lines {
+    every to in 0..=lines.size {
+      if can_reach(lines, from) and goes_to(lines, from, to) { line.allows(@at(from), @at(to)) }
+    }
+  }
+}
+
+spec fn Report.reaches(self, place: Int) -> Bool { @layout.before.get(place) is some(some(_)) }
+
+// Whether the typing is one way to fill in the report's placeholders.
+spec fn Report.allows(self, typing: Typing<T>) -> Bool { @layout.allows(typing) }
+
+spec fn Layout.allows(self, typing: Typing<T>) -> Bool {
+  any guess: Guess<T> { @shows(guess, typing) }
+}
+
+spec fn Layout.shows(self, guess: Guess<T>, typing: Typing<T>) -> Bool {
+  guess.solves(@stacks.solver.slots) and every place, known in @before {
+    if known is some(stack) { typing.at(place) == @stacks.filled(guess, stack) }
   }
 }

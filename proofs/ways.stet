@@ -42,6 +42,63 @@ spec fn has_ways_from<T: Owned + Copy + Equal>(
   }
 }
 
+proof fn handovers_follow_lines<T: Owned + Copy + Equal>(
+  lines: [Line<T>],
+  exits: [List<Size>],
+  handovers: [Handover],
+) {
+  require exits.size == lines.size, are_exits(exits, lines)
+  require exits.size == 0 or has_exits_of(handovers, exits, 0)
+  require every handover in handovers {
+    handover.is_among(exits)
+      and (handover.to >= exits.size or has_exits_of(handovers, exits, handover.to))
+  }
+
+  claim are_handovers(handovers, lines)
+}
+
+spec fn is_covered<T: Owned + Copy + Equal>(
+  place: Int,
+  handovers: [Handover],
+  lines: [Line<T>],
+) -> Bool {
+  has_ways_from(handovers, lines, place)
+    and (place == 0 or any handover in handovers { handover.to == place })
+}
+
+// No way leaves the handovers.
+proof fn handovers_cover<T: Owned + Copy + Equal>(lines: [Line<T>], handovers: [Handover]) {
+  require are_handovers(handovers, lines)
+
+  claim every visit: Visit {
+    if can_happen(lines, visit) { is_covered(visit.place, handovers, lines) }
+  } by {
+    unfold can_happen(lines, visit)
+    prove every way: Way {
+      if way.ends_with(visit, lines) { is_covered(visit.place, handovers, lines) }
+    } by {
+      way_is_covered(lines, handovers, way, visit, way.visits.size - 1)
+    }
+  }
+}
+
+proof fn way_is_covered<T: Owned + Copy + Equal>(
+  lines: [Line<T>],
+  handovers: [Handover],
+  way: Way,
+  last: Visit,
+  at: Int,
+) {
+  require are_handovers(handovers, lines), way.ends_with(last, lines), 0 <= at < way.visits.size
+
+  claim is_covered(way.visits[at].place, handovers, lines)
+
+  if at > 0 {
+    way_is_covered(lines, handovers, way, last, at - 1)
+    prove way.visits[at - 1].leads_to(way.visits[at], lines)
+  }
+}
+
 // Whether a table of changes in depth has a visit.
 spec fn Visit.is_in(self, changes: [Int?]) -> Bool {
   changes.get(@place) is some(some(change)) and change == @change
