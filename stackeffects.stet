@@ -9,10 +9,12 @@ must only panic explicitly
 
 part combining
 part laws
+part layout
 part lines
 part meaning
 part notation
 part problems
+part room
 part routines
 part ways
 part proofs/grouping
