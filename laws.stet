@@ -127,3 +127,41 @@ pub proof fn loops_unroll<T: Owned + Copy + Equal>(body: Step<T>, passes: [Step<
     }
   }
 }
+
+fn outputs_of<T: Owned + Copy + Equal>(report: Report<T>) -> List<Item<T>> {
+  if report.effect() is some(effect) { effect.outputs() } else { [] }
+}
+
+// A report's inputs, its effect's outputs and the stack before a line describe exactly the types
+// that it allows there. So a placeholder has one name in all three, and no two share a name.
+pub proof fn reported_stacks_are_exact<T: Owned + Copy + Equal>(report: Report<T>, line: Size) {
+  require line < report.line_count()
+
+  claim if report.inputs() returns inputs
+      and outputs_of(report) returns outputs
+      and report.stack_before(line) returns some(stack) {
+    every row: Row<T> {
+      is_filled_by(inputs + outputs + stack, row.types) == any typing: Typing<T> {
+        report.allows(typing) and row.types == report.types_around(typing, line)
+      }
+    }
+  }
+
+  if report.inputs() returns inputs
+      and outputs_of(report) returns outputs
+      and report.stack_before(line) returns some(stack)
+      and report.layout.cells_at(0) returns start
+      and report.end_cells() returns ends
+      and report.layout.cells_at(line) returns here
+      and report.describe(start) returns first
+      and report.describe(ends) returns second
+      and report.describe(ends + here) returns whole {
+    descriptions_agree(report, start, first, ends + here, whole)
+    descriptions_agree(report, ends, second, ends + here, whole)
+    prove every at, item in inputs { is_listed_as(whole, at, item) }
+    prove every at, item in outputs { is_listed_as(whole, inputs.size + at, item) }
+    prove every at, item in stack { is_listed_as(whole, ends.size + at, item) }
+    prove inputs.size + outputs.size == ends.size
+    line_is_exact(report, line, whole, inputs + outputs + stack)
+  }
+}

@@ -150,8 +150,7 @@ fn Layout.hand_over(edit self, stack: Stack, to: Size) fails Clash<T> {
 fn Layout.cells_at(self, place: Size) -> List<Cell> {
   require place < @before.size
 
-  claim result.size == @depth_at(place)
-    and every cell in result { cell < @stacks.solver.slots.size }
+  claim result == @cells(place) and every cell in result { cell < @stacks.solver.slots.size }
 
   if @before[place] is some(stack) { @stacks.cells_of(stack) } else { [] }
 }

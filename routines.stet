@@ -73,7 +73,11 @@ pub fn check_routine<T: Owned + Copy + Equal>(
 }
 
 // The items that have to be on the stack at the start, named as an effect's are.
-pub fn Report.inputs(self) -> List<Item<T>> { with_names(@describe(@layout.cells_at(0))) }
+pub fn Report.inputs(self) -> List<Item<T>> {
+  claim result.size == @input_count()
+
+  with_names(@describe(@layout.cells_at(0)))
+}
 
 // The depth that the stack needs to have at the start.
 pub fn Report.input_count(self) -> Size { @room.inputs }
@@ -83,11 +87,24 @@ pub fn Report.greatest_depth(self) -> Size { @room.greatest }
 
 // Returns what the routine does to the stack, or none if its end can't be reached.
 pub fn Report.effect(self) -> Effect<T>? {
-  end = @line_count()
-  if @layout.before[end] is none { return none }
+  claim (result is not none) == @reaches(@line_count())
+  claim if result is some(effect) {
+    effect.input_count() == @input_count() and effect.greatest_depth() == @greatest_depth()
+  }
+
+  // It allows just what the report does, at the start and at the end.
+  claim if result is some(effect) { @has_ends_of(effect) }
+
+  if @layout.before[@line_count()] is none { return none }
   slots = @describe(@end_cells())
   after = slots.size - @room.inputs
-  Effect { slots, depths: Depths { before: @room.inputs, after, greatest: @room.greatest } }
+  effect = Effect {
+    slots,
+    depths: Depths { before: @room.inputs, after, greatest: @room.greatest },
+  }
+
+  proof ends_are_exact(self, effect)
+  effect
 }
 
 pub fn Report.line_count(self) -> Size { @layout.before.size - 1 }
@@ -97,6 +114,8 @@ pub fn Report.line_count(self) -> Size { @layout.before.size - 1 }
 // take the next letters.
 pub fn Report.stack_before(self, line: Size) -> List<Item<T>>? {
   require line < @line_count()
+
+  claim (result is not none) == @reaches(line)
 
   if @layout.before[line] is none { return none }
   ends = @end_cells()
@@ -109,6 +128,8 @@ fn Report.end_cells(self) -> List<Cell> { @layout.cells_at(0) + @layout.cells_at
 
 fn Report.describe(self, cells: [Cell]) -> List<Slot<T>> {
   proved require every cell in cells { cell < @layout.stacks.solver.slots.size }
+
+  claim @is_description(result, cells)
 
   @layout.stacks.solver.describe_flat(cells)
 }

@@ -23,6 +23,7 @@ part proofs/layouts
 part proofs/loops
 part proofs/mismatches
 part proofs/names
+part proofs/reports
 part proofs/runs
 part proofs/ways
 

@@ -189,6 +189,21 @@ spec fn Report.reaches(self, place: Int) -> Bool { @layout.before.get(place) is 
 // Whether the typing is one way to fill in the report's placeholders.
 spec fn Report.allows(self, typing: Typing<T>) -> Bool { @layout.allows(typing) }
 
+spec fn Report.has_ends_of(self, effect: Effect<T>) -> Bool {
+  every before: Row<T>, after: Row<T> {
+    (before.types.size == @input_count() and effect.allows(before, after))
+      == any typing: Typing<T> {
+        @allows(typing) and typing.at(0) == before and typing.at(@line_count()) == after
+      }
+  }
+}
+
+// A typing's stacks at the start, at the end if that can be reached, and before a line.
+spec fn Report.types_around(self, typing: Typing<T>, line: Int) -> [Slot<T>] {
+  outputs = if @reaches(@line_count()) { typing.at(@line_count()).types } else { [] }
+  typing.at(0).types + outputs + typing.at(line).types
+}
+
 spec fn Layout.allows(self, typing: Typing<T>) -> Bool {
   any guess: Guess<T> { @shows(guess, typing) }
 }
