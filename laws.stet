@@ -165,3 +165,78 @@ pub proof fn reported_stacks_are_exact<T: Owned + Copy + Equal>(report: Report<T
     line_is_exact(report, line, whole, inputs + outputs + stack)
   }
 }
+
+fn routine_outcome<T: Owned + Copy + Equal>(lines: [Line<T>]) -> Effect<T>? {
+  claim if is_well_formed(lines) { is_outcome_of(result, lines) }
+
+  report = check_routine(lines) catch _ { return none }
+  report.effect()
+}
+
+// A routine that only spells out a sequence, a choice or a loop has the effect that composing,
+// merging or repeating gives, or both are refused.
+pub proof fn sequences_agree<T: Owned + Copy + Equal>(lines: [Line<T>], steps: [Step<T>]) {
+  require spells_sequence(lines, steps)
+
+  claim if routine_outcome(lines) returns flat and outcome(steps) returns composed {
+    flat == composed
+  }
+
+  sequence_has_ways(lines, steps, steps.size)
+  sequence_has_runs(lines, steps)
+  if routine_outcome(lines) returns flat and outcome(steps) returns composed {
+    if flat is some(first) and composed is some(second) {
+      sequence_has_depths(lines, steps, first.input_count(), first.greatest_depth())
+    }
+
+    outcomes_agree(lines, flat, composed)
+  }
+}
+
+pub proof fn choices_agree<T: Owned + Copy + Equal>(
+  lines: [Line<T>],
+  names: [Text],
+  branches: [Step<T>],
+) {
+  require spells_choice(lines, names, branches)
+
+  claim if routine_outcome(lines) returns flat and merge_outcome(branches) returns merged {
+    flat == merged
+  }
+
+  choice_has_ways(lines, names, branches)
+  choice_has_runs(lines, names, branches)
+  if routine_outcome(lines) returns flat and merge_outcome(branches) returns merged {
+    if flat is some(first) and merged is some(second) {
+      choice_has_depths(lines, names, branches, first, second)
+    }
+
+    outcomes_agree(lines, flat, merged)
+  }
+}
+
+pub proof fn loops_agree<T: Owned + Copy + Equal>(lines: [Line<T>], body: Step<T>) {
+  require spells_loop(lines, body)
+
+  claim if routine_outcome(lines) returns flat and repeat_outcome(body) returns repeated {
+    flat == repeated
+  }
+
+  loop_has_ways(lines, body)
+  loop_has_runs(lines, body)
+  if routine_outcome(lines) returns flat and repeat_outcome(body) returns repeated {
+    if flat is some(first) {
+      loop_has_depths(lines, body, first.input_count(), first.greatest_depth())
+    }
+
+    outcomes_agree(lines, flat, repeated)
+  }
+}
+
+fn merge_outcome<T: Owned + Copy + Equal>(branches: [Step<T>]) -> Effect<T>? {
+  merge(branches) catch _ { none }
+}
+
+fn repeat_outcome<T: Owned + Copy + Equal>(body: Step<T>) -> Effect<T>? {
+  repeat(body) catch _ { none }
+}

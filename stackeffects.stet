@@ -25,6 +25,7 @@ part proofs/mismatches
 part proofs/names
 part proofs/reports
 part proofs/runs
+part proofs/spelling
 part proofs/ways
 
 import unicode

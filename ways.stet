@@ -213,3 +213,35 @@ spec fn Layout.shows(self, guess: Guess<T>, typing: Typing<T>) -> Bool {
     if known is some(stack) { typing.at(place) == @stacks.filled(guess, stack) }
   }
 }
+
+spec fn spells_sequence<T: Owned + Copy + Equal>(lines: [Line<T>], steps: [Step<T>]) -> Bool {
+  lines.size == steps.size and every at, step in steps { lines[at] == :step(step) }
+}
+
+// A branch to some labels, each of which is followed by a step and a return. The first can be left
+// out of the branch's list, since it's the next line.
+spec fn spells_choice<T: Owned + Copy + Equal>(
+  lines: [Line<T>],
+  names: [Text],
+  branches: [Step<T>],
+) -> Bool {
+  0 < names.size == branches.size
+    and lines.size == 1 + 3 * names.size
+    and (every i in 0..names.size, j in 0..i { names[i] != names[j] })
+    and lines[0] is :branch(targets)
+    and (targets == names or targets == names[1..])
+    and every at, branch in branches {
+      lines[3 * at + 1].defines(names[at])
+        and lines[3 * at + 2] == :step(branch)
+        and lines[3 * at + 3] is :return
+    }
+}
+
+// That's `top:, branch out, body, jump top, out:`, with any two names.
+spec fn spells_loop<T: Owned + Copy + Equal>(lines: [Line<T>], body: Step<T>) -> Bool {
+  lines is [:label(top), :branch(targets), :step(step), :jump(target), :label(out)]
+    and top != out
+    and targets == [out]
+    and step == body
+    and target == top
+}
