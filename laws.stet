@@ -160,8 +160,6 @@ pub proof fn reported_stacks_are_exact<T: Owned + Copy + Equal>(report: Report<T
     descriptions_agree(report, ends, second, ends + here, whole)
     prove every at, item in inputs { is_listed_as(whole, at, item) }
     prove every at, item in outputs { is_listed_as(whole, inputs.size + at, item) }
-    prove every at, item in stack { is_listed_as(whole, ends.size + at, item) }
-    prove inputs.size + outputs.size == ends.size
     line_is_exact(report, line, whole, inputs + outputs + stack)
   }
 }

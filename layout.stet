@@ -27,16 +27,14 @@ fn check_types<T: Owned + Copy + Equal>(
   var layout = Layout<T>.start(lines.size, input_count)
   proof way_starts(lines)
   for at, handover in handovers {
-    invariant layout.has_real_depths(lines, input_count)
+    // The handovers so far are obeyed, and no typing that suits the routine has been ruled out.
     invariant every done in handovers[..at] { layout.obeys(lines, done.from, done.to) }
     invariant every typing: Typing<T> {
       if typing.suits(lines) and typing.start_depth() >= input_count { layout.admits(typing) }
     }
 
-    spec earlier = layout
     proof handover_has_depths(layout, lines, input_count, handover)
     layout.follow(lines, handover.from, handover.to)
-    proof extending_keeps_rules(earlier, layout, lines)
   }
 
   proof layout_is_exact(layout, lines, handovers, input_count)
@@ -78,11 +76,6 @@ fn Layout.follow(edit self, lines: [Line<T>], from: Size, to: Size)
 
   given = @before[from] else panic("a line is reached before it's taken")
   stack = @run(lines[from], from, given)
-  prove every typing: Typing<T> {
-    if (old self).admits(typing) and lines[from].allows(typing.at(from), typing.at(to)) {
-      @admits_with(typing, stack, typing.at(to))
-    }
-  }
 
   @hand_over(stack, to) catch clash {
     Clash { position, expected, found } = clash

@@ -27,7 +27,6 @@ fn check_depths<T: Owned + Copy + Equal>(
   changes[0] = 0
   proof way_starts(lines)
   for at, handover in handovers {
-    invariant if max_inputs is some(limit) { inputs <= limit }
     invariant has_only_real_visits(lines, changes, inputs, rise)
     invariant every done in handovers[..at] {
       is_measured(done, lines, changes) and has_room(done, lines, changes, inputs, rise)

@@ -62,7 +62,6 @@ pub fn check_routine<T: Owned + Copy + Equal>(
 
   exits = find_exits(lines)
   handovers = list_handovers(exits)
-  proof handovers_follow_lines(lines, exits, handovers)
   proof typings_are_balanced(lines)
   room = check_depths(lines, handovers, max_inputs)
   var layout = check_types(lines, handovers, room.inputs)

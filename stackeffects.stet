@@ -31,7 +31,7 @@ part proofs/ways
 import unicode
 import ./depths { Depths, checked_depth }
 import ./draft { Draft, Misfit, allows_something }
-import ./order { Handover, has_exits_of, list_handovers }
+import ./order { Handover, list_handovers }
 import ./slots { Row, Slot, can_turn, differ_only_on_top, fits, has_at, is_canonical, match_below }
 import ./solver { Cell, Clash, Guess, is_flat, some_solution }
 import ./stacks { Stack, Stacks }

@@ -71,7 +71,6 @@ pub fn Stacks.add_free(edit self, depth: Size) -> Stack {
   } by {
     longer = (old self).extended(guess, row.top(depth))
     prove longer.solves(old @solver.slots) and longer.types_of(cells) == row.top(depth)
-    prove longer.solves(@solver.slots) and @is_top_of(longer, stack, row)
   }
 
   stack
@@ -193,12 +192,7 @@ fn Stacks.put_on(edit self, below: Stack, cells: [Cell]) -> Stack {
   claim @has(result) and @rows[result] == (old @rows)[below] + cells
 
   var stack = below
-  for at, top in cells {
-    invariant identical(@solver, old @solver) and @keeps_rows_of(old self)
-    invariant @has(stack) and @rows[stack] == (old @rows)[below] + cells[..at]
-
-    stack = @push(stack, top)
-  }
+  for top in cells { stack = @push(stack, top) }
 
   stack
 }
@@ -241,7 +235,6 @@ fn Stacks.first_twin(edit self, stack: Stack) -> Stack {
 
   var at = stack
   while @twins[at] < at {
-    invariant at <= stack and @are_twins(at, stack)
     decreases at
 
     // Halving the path keeps a long chain from being walked again for each of its users.

@@ -89,18 +89,6 @@ proof fn handover_has_depths<T: Owned + Copy + Equal>(
   if layout.before[handover.from] is not none { way_continues(lines, last, next) }
 }
 
-proof fn extending_keeps_rules<T: Owned + Copy + Equal>(
-  earlier: Layout<T>,
-  later: Layout<T>,
-  lines: [Line<T>],
-) {
-  require later.extends(earlier)
-
-  claim every from: Size, to: Size {
-    if earlier.obeys(lines, from, to) { later.obeys(lines, from, to) }
-  }
-}
-
 proof fn typing_has_depths<T: Owned + Copy + Equal>(lines: [Line<T>], typing: Typing<T>) {
   require typing.suits(lines)
 
@@ -109,7 +97,6 @@ proof fn typing_has_depths<T: Owned + Copy + Equal>(lines: [Line<T>], typing: Ty
       typing.at(visit.place).types.size == typing.start_depth() + visit.change
     }
   } by {
-    unfold can_happen(lines, visit)
     prove every way: Way {
       if way.ends_with(visit, lines) {
         typing.at(visit.place).types.size == typing.start_depth() + visit.change
@@ -140,7 +127,6 @@ proof fn way_has_depths<T: Owned + Copy + Equal>(
     way_has_depths(lines, typing, way, last, at - 1)
     way_continues(lines, previous, visit)
     prove can_reach(lines, previous.place)
-    prove lines[previous.place].allows(typing.at(previous.place), typing.at(visit.place))
   }
 }
 
@@ -202,10 +188,6 @@ proof fn layout_is_exact<T: Owned + Copy + Equal>(
   prove layout.shows(example, layout.typing(example)) and layout.allows(layout.typing(example))
   prove every typing: Typing<T>, guess: Guess<T> {
     if layout.shows(guess, typing) { typing.suits(lines) and typing.start_depth() == inputs }
-  } by {
-    prove every handover in handovers {
-      lines[handover.from].allows(typing.at(handover.from), typing.at(handover.to))
-    }
   }
 
   prove every typing: Typing<T>, guess: Guess<T> {
@@ -224,8 +206,4 @@ proof fn finishing_keeps_typings<T: Owned + Copy + Equal>(earlier: Layout<T>, la
   }
 
   claim every typing: Typing<T> { later.allows(typing) == earlier.allows(typing) }
-
-  prove every typing: Typing<T>, guess: Guess<T> {
-    later.shows(guess, typing) == earlier.shows(guess, typing)
-  }
 }

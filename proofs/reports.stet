@@ -31,7 +31,6 @@ proof fn ends_are_exact<T: Owned + Copy + Equal>(report: Report<T>, effect: Effe
   } by {
     row = Row { types: before.types + after.types }
     prove guess.types_of(cells) == row.types
-    prove fits(effect.slots, row.types)
   }
 
   prove every before: Row<T>, after: Row<T> {
@@ -42,7 +41,6 @@ proof fn ends_are_exact<T: Owned + Copy + Equal>(report: Report<T>, effect: Effe
     }
   } by {
     row = Row { types: before.types + after.types }
-    prove fits(effect.slots, row.types)
     prove every guess: Guess<T> {
       if guess.solves(layout.stacks.solver.slots) and guess.types_of(cells) == row.types {
         layout.shows(guess, layout.typing(guess))
@@ -80,14 +78,6 @@ proof fn descriptions_agree<T: Owned + Copy + Equal>(
 
   prove every guess: Guess<T> {
     if guess.solves(known) and guess.types_of(more_cells) == more_slots { fits(slots, start) }
-  } by {
-    prove guess.types_of(cells) == Row { types: start }.types
-  }
-
-  prove fits(start, slots) and fits(slots, start)
-  prove start == slots
-  prove every end in 0..=slots.size {
-    placeholders_before(slots, end) == placeholders_before(more_slots, end)
   }
 }
 
@@ -110,7 +100,6 @@ proof fn line_is_exact<T: Owned + Copy + Equal>(
   }
 
   listing_is_exact(slots, items)
-  prove every row: Row<T> { is_filled_by(items, row.types) == fits(slots, row.types) }
   prove every guess: Guess<T>, typing: Typing<T> {
     if layout.shows(guess, typing) { guess.types_of(cells) == report.types_around(typing, line) }
   }

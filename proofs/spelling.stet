@@ -44,15 +44,9 @@ proof fn outcomes_agree<T: Owned + Copy + Equal>(
 
   claim flat == other
 
-  if flat is some(first) {
-    allows_itself(first)
-    prove can_go(lines, first.own_inputs(), first.own_outputs())
-  }
+  if flat is some(first) { allows_itself(first) }
 
-  if other is some(second) {
-    allows_itself(second)
-    prove can_go(lines, second.own_inputs(), second.own_outputs())
-  }
+  if other is some(second) { allows_itself(second) }
 
   if flat is some(first) and other is some(second) { same_meaning_is_equal(first, second) }
 }
@@ -60,8 +54,6 @@ proof fn outcomes_agree<T: Owned + Copy + Equal>(
 proof fn visits_are_places<T: Owned + Copy + Equal>(lines: [Line<T>]) {
   claim every visit: Visit {
     if can_happen(lines, visit) { 0 <= visit.place <= lines.size }
-  } by {
-    unfold can_happen(lines, visit)
   }
 }
 
@@ -129,7 +121,6 @@ proof fn sequence_has_depths<T: Owned + Copy + Equal>(
   claim inputs == depth_needed(steps) and greatest == inputs + greatest_rise(steps)
 
   sequence_has_ways(lines, steps, steps.size)
-  visits_are_places(lines)
   prove every visit: Visit {
     if can_happen(lines, visit) {
       visit.inputs_needed(lines) <= depth_needed(steps)
@@ -137,7 +128,6 @@ proof fn sequence_has_depths<T: Owned + Copy + Equal>(
     }
   } by {
     prove can_happen(lines, visit_after(steps, visit.place))
-    prove visit == visit_after(steps, visit.place)
   }
 
   prove every at, step in steps {
@@ -146,8 +136,6 @@ proof fn sequence_has_depths<T: Owned + Copy + Equal>(
   } by {
     prove can_happen(lines, visit_after(steps, at))
   }
-
-  way_starts(lines)
 }
 
 // Which of a choice's branches a line belongs to.
@@ -167,8 +155,6 @@ proof fn choice_has_lines<T: Owned + Copy + Equal>(
       3 => lines[place] is :return
       else => false
     }
-  } by {
-    prove lines[3 * branch_at(place) + 2] == :step(branches[branch_at(place)])
   }
 }
 
@@ -186,24 +172,12 @@ proof fn choice_has_ways<T: Owned + Copy + Equal>(
   prove every at, branch in branches { has_branch(lines, at, branch) } by {
     change = branch.effect.depth_change()
     way_starts(lines)
-    prove at == 0 or names[1..][at - 1] == names[at]
     way_continues(lines, Visit { place: 0, change: 0 }, Visit { place: 3 * at + 1, change: 0 })
-    way_continues(
-      lines,
-      Visit { place: 3 * at + 1, change: 0 },
-      Visit { place: 3 * at + 2, change: 0 },
-    )
     way_continues(
       lines,
       Visit { place: 3 * at + 2, change: 0 },
       Visit { place: 3 * at + 3, change },
     )
-    way_continues(lines, Visit { place: 3 * at + 3, change }, Visit { place: lines.size, change })
-  }
-
-  prove has_branch(lines, 0, branches[0])
-  prove every at, name in names { is_defined(lines, name) } by {
-    prove lines[3 * at + 2] == :step(branches[at]) and lines[3 * at + 1].defines(name)
   }
 }
 
@@ -286,7 +260,6 @@ proof fn choice_has_depths<T: Owned + Copy + Equal>(
 
   claim flat.input_count() == merged.input_count() and flat.depths.rise() == merged.depths.rise()
 
-  way_starts(lines)
   visits_are_places(lines)
   choice_has_lines(lines, names, branches)
   choice_has_ways(lines, names, branches)
@@ -295,16 +268,6 @@ proof fn choice_has_depths<T: Owned + Copy + Equal>(
       visit.inputs_needed(lines) <= merged.input_count()
         and visit.rise(lines) <= merged.depths.rise()
     }
-  } by {
-    at = if 0 < visit.place < lines.size { branch_at(visit.place) } else { 0 }
-    prove has_branch(lines, at, branches[at])
-  }
-
-  prove every at, branch in branches {
-    branch.effect.input_count() <= flat.input_count()
-      and branch.effect.depths.rise() <= flat.depths.rise()
-  } by {
-    prove has_branch(lines, at, branch)
   }
 }
 
@@ -318,10 +281,8 @@ proof fn loop_has_ways<T: Owned + Copy + Equal>(lines: [Line<T>], body: Step<T>)
   claim can_happen(lines, Visit { place: 3, change })
 
   way_starts(lines)
-  way_continues(lines, Visit { place: 0, change: 0 }, Visit { place: 1, change: 0 })
   way_continues(lines, Visit { place: 1, change: 0 }, Visit { place: 2, change: 0 })
   way_continues(lines, Visit { place: 2, change: 0 }, Visit { place: 3, change })
-  way_continues(lines, Visit { place: 1, change: 0 }, Visit { place: 4, change: 0 })
   way_continues(lines, Visit { place: 4, change: 0 }, Visit { place: 5, change: 0 })
 }
 
@@ -341,11 +302,9 @@ proof fn loop_has_runs<T: Owned + Copy + Equal>(lines: [Line<T>], body: Step<T>)
   } by {
     loop_has_ways(lines, body)
     follows(lines, typing, Visit { place: 0, change: 0 }, 1)
-    follows(lines, typing, Visit { place: 1, change: 0 }, 2)
     follows(lines, typing, Visit { place: 2, change: 0 }, 3)
     follows(lines, typing, Visit { place: 3, change: body.effect.depth_change() }, 0)
     follows(lines, typing, Visit { place: 1, change: 0 }, 4)
-    follows(lines, typing, Visit { place: 4, change: 0 }, 5)
   }
 }
 
@@ -361,13 +320,4 @@ proof fn loop_has_depths<T: Owned + Copy + Equal>(
 
   visits_are_places(lines)
   loop_has_ways(lines, body)
-  prove can_happen(lines, Visit { place: 2, change: 0 })
-  prove every visit: Visit {
-    if can_happen(lines, visit) {
-      visit.inputs_needed(lines) <= body.effect.input_count()
-        and visit.rise(lines) <= body.effect.depths.rise()
-    }
-  } by {
-    prove visit.place == 3 or can_happen(lines, Visit { place: visit.place, change: 0 })
-  }
 }

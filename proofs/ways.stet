@@ -15,7 +15,6 @@ proof fn way_continues<T: Owned + Copy + Equal>(lines: [Line<T>], last: Visit, n
 
   claim can_happen(lines, next)
 
-  unfold can_happen(lines, last)
   prove every way: Way {
     if way.ends_with(last, lines) { can_happen(lines, next) }
   } by {
@@ -42,21 +41,6 @@ spec fn has_ways_from<T: Owned + Copy + Equal>(
   }
 }
 
-proof fn handovers_follow_lines<T: Owned + Copy + Equal>(
-  lines: [Line<T>],
-  exits: [List<Size>],
-  handovers: [Handover],
-) {
-  require exits.size == lines.size, are_exits(exits, lines)
-  require exits.size == 0 or has_exits_of(handovers, exits, 0)
-  require every handover in handovers {
-    handover.is_among(exits)
-      and (handover.to >= exits.size or has_exits_of(handovers, exits, handover.to))
-  }
-
-  claim are_handovers(handovers, lines)
-}
-
 spec fn is_covered<T: Owned + Copy + Equal>(
   place: Int,
   handovers: [Handover],
@@ -73,7 +57,6 @@ proof fn handovers_cover<T: Owned + Copy + Equal>(lines: [Line<T>], handovers: [
   claim every visit: Visit {
     if can_happen(lines, visit) { is_covered(visit.place, handovers, lines) }
   } by {
-    unfold can_happen(lines, visit)
     prove every way: Way {
       if way.ends_with(visit, lines) { is_covered(visit.place, handovers, lines) }
     } by {
@@ -93,10 +76,7 @@ proof fn way_is_covered<T: Owned + Copy + Equal>(
 
   claim is_covered(way.visits[at].place, handovers, lines)
 
-  if at > 0 {
-    way_is_covered(lines, handovers, way, last, at - 1)
-    prove way.visits[at - 1].leads_to(way.visits[at], lines)
-  }
+  if at > 0 { way_is_covered(lines, handovers, way, last, at - 1) }
 }
 
 // Whether a table of changes in depth has a visit.
@@ -189,7 +169,6 @@ proof fn no_visit_is_missed<T: Owned + Copy + Equal>(
       visit.is_in(changes) and has_ways_from(handovers, lines, visit.place)
     }
   } by {
-    unfold can_happen(lines, visit)
     prove every way: Way {
       if way.ends_with(visit, lines) {
         visit.is_in(changes) and has_ways_from(handovers, lines, visit.place)
@@ -216,6 +195,5 @@ proof fn way_is_measured<T: Owned + Copy + Equal>(
 
   if at > 0 {
     way_is_measured(lines, handovers, changes, way, last, at - 1)
-    prove way.visits[at - 1].leads_to(way.visits[at], lines)
   }
 }
