@@ -130,11 +130,22 @@ A check takes time in near proportion to the routine's size, however deep the st
 - `merge` only accepts branches that change the depth equally, and its result allows exactly what all of them do. It has enough inputs and room for each.
 - `repeat` allows exactly the stacks that every number of passes, including none, can take and leave. Those are the ones that the body can leave with the types that it found.
 - If `repeat` accepts a body, `compose` accepts any number of copies of it. One or more need just the loop's inputs, and reach just its greatest depth.
-- A mismatch gives a step's name and index, and two different types. From `compose`, it's the first step that can't run, and from `merge`, the first branch that can't agree with those before it.
-- A mismatch's position is the deepest one on its side that can't fit. Whenever the items under it fit, the two types there are its `expected` and `found`, in that order. Its side is `:outputs` only if the step can take its inputs.
+- A mismatch from those three calls gives a step's name and index, and two different types. From `compose`, it's the first step that can't run, and from `merge`, the first branch that can't agree with those before it.
+- That mismatch's position is the deepest one on its side that can't fit. Whenever the items under it fit, the two types there are its `expected` and `found`, in that order. Its side is `:outputs` only if the step can take its inputs.
 - An `Unbalanced` gives the first branch whose change in depth isn't that of branch 0, or a loop's body whose change isn't 0, with its name and both changes.
 - Those three calls always end, and no index is ever out of range. A depth is checked at run time, and panics if it passes 2^56.
 - In an effect that `Effect.parse` accepts, every output was written as a type, or has the type of an input that was written with the very same word, or was marked and shares its placeholder with no input.
+
+About routines:
+- Whichever way an accepted routine goes, each line finds the stack that's reported for it. The report allows exactly the types with which every line that's reached can turn its stack into that of each place that it goes to, and there are always some.
+- `inputs()`, the effect and `stack_before` list exactly what the report allows. A placeholder has one name in all three, and no two share a name.
+- A line has a stack, and the routine has an effect, just if some way reaches that line or the end.
+- On every way, including those that abort or never end, the stack never runs out and never passes the greatest depth. Neither number is larger than it has to be, and the inputs are within your limit.
+- A routine with good labels is never refused if some stacks would suit it, from a start within your limit.
+- A routine that spells out a sequence, a choice or a loop has the effect from `compose`, `merge` or `repeat`, or both are refused. That's for any list of steps; for a branch to any number of labels, each followed by one step and a return; and for `top:, branch out, body, jump top, out:` with one step as its body.
+- A bad label is always refused first, with its name and the earliest such line, and in a branch, the first such name. Types are only blamed if all the depths are right.
+- An `Underflow` or a `DepthConflict` has numbers that real ways bring to the line or the junction that it names.
+- `check_routine` always ends, and no index is ever out of range.
 
 ## Where the proofs stop
 - The code is generic, but each proof is checked with a plain variant or Int as the type of types. The one about `Effect.parse` is checked with the lookup function that the demo passes to it, and not with yours.
@@ -142,12 +153,14 @@ A check takes time in near proportion to the routine's size, however deep the st
 - Each step is taken at its word. Nothing checks that your operation does what its effect says.
 - "Allows" and "can run" are about some choice of types. An output such as the one in `( -- '?a )` counts as having whichever type is needed.
 - Apart from that one rule about `Effect.parse`, which starts from the text's words, they end at `Effect.new` and at the values that the calls return.
+- `check_routine` panics if a line is taken before it's reached, or if ways disagree anywhere but at a label or the end. Only a bug of its own could cause either, and that they never happen is only tested.
 
-meaning.stet and slots.stet define the claims' terms, and laws.stet has the claims that compare several calls.
+meaning.stet, ways.stet and slots.stet define the claims' terms, and laws.stet has the claims that compare several calls.
 
 ## What's only tested
 - The rest of reading the notation: splitting it into words, looking up types, that a good effect is accepted, and which failure a bad one gets. tests/marks.tests compares `Effect.parse` with a plain reader, on every short effect that seven words can make.
+- For routines: which failure in depths or types is met first, the fields of a `Mismatch` or a `TypeConflict`, which letters a line's own placeholders get, and other ways to spell a choice or a loop.
 - Printing, that what's printed reads back, and the wording of failures.
-- Speed. tests/cost.tests puts many small steps beside a deep one, and test/large.stet checks the answers for programs of up to a million steps. They'd notice if a step cost as much as the stack is deep, but not a small slowdown.
+- Speed. tests/cost.tests puts many small steps beside a deep one, and many labels on a deep stack. The scripts in test/ check the answers for programs of up to a million steps or lines. They'd notice if a step or a label cost as much as the stack is deep, but not a small slowdown.
 
-In case a claim says the wrong thing, the answers of `compose`, `merge` and `repeat` are also compared with a plain checker. It's given every pair of small steps, generated programs, and nested ones whose steps are the results of other calls.
+In case a claim says the wrong thing, the answers of `compose`, `merge` and `repeat` are also compared with a plain checker. It's given every pair of small steps, generated programs, and nested ones whose steps are the results of other calls. `check_routine` has a plain checker too, which is given every routine of up to five lines from a vocabulary of twelve, and generated long ones.
