@@ -1,12 +1,13 @@
 # Notes
 
 ## Open questions about the spec
-- Which loop does `top:, body, branch top` spell out? Both ways into `top` have to bring the same types, so its effect is that of `repeat(body)`. That can be narrower than the body composed with `repeat(body)`, which lets the first pass have types of its own: with a body of `( 'a -- number )`, the routine needs a `number`. The alternative is to check a line once for each way into it, which the ticket rules out.
+- What should be printed where the names asked for wouldn't read back? Composing `'junk --` twice would print `( 'junk 'junk -- )`, which says that both items have one type. A name can also be the letter of an output that no input has, and `Effect.new` takes names that the notation can't spell. Rule 8 outranks the names, so just those placeholders are printed differently, as in `( 'junk 'junk_2 -- )`. Any other spelling that keeps them apart would do.
+- Is it acceptable that an effect can't be the key of a Map or a Set any more? Only the printed text was meant to change. But an effect now holds names that `==` has to ignore, and Stet lets no such type be a key, nor a `Step` or a `Line` that holds one. README.md gives a key to use instead.
 
 ## Rules that must always hold
 1. Steps that are accepted really fit together, and the effect that I get describes just the stacks that they can take and leave. Steps that fit are never refused.
 2. How I group my steps makes no difference to their effect.
-3. What I call my placeholders makes no difference, and a name in one step has nothing to do with the same name in another.
+3. What I call my placeholders makes no difference, except to the text of a printed effect, and a name in one step has nothing to do with the same name in another.
 4. After a branch or a loop, the stack has the same depth and types whichever way the program went.
 5. With the inputs that are reported, the stack never runs out, and never grows past the greatest depth.
 6. A mismatch names the first step that doesn't fit, the stack position, and the two types. In a routine, that's the first in the order in which its lines are taken.
@@ -14,6 +15,7 @@
 8. Whatever effect I print reads back with the same inputs and outputs, under README.md's conditions on how types print.
 9. Whichever way an accepted routine goes, each line finds the stack that's reported for it.
 10. A routine that only spells out a sequence, a choice or a loop has the effect that composing, merging or repeating gives, or both are refused.
+11. An effect that I wrote in the notation prints with my names.
 
 ## Other rules
 - If a step has several items that don't fit, the mismatch is about the deepest of its inputs, or if those fit, the deepest item that it leaves. A placeholder is expected to keep the type of the deepest item that it meets.
@@ -24,7 +26,7 @@
 - A true equality for types is the caller's duty. `Effect.new` doesn't check it.
 - If two types are equal but can be told apart, such as 0.0 and -0.0, a result may have either one.
 - Composing no steps gives `( -- )`.
-- The greatest depth is part of an effect, and counts in `==`. So `dup drop` and `( 'a -- 'a )` aren't equal, though they print alike.
+- The greatest depth is part of an effect, and counts in `==`. So `dup drop` and `( 'a -- 'a )` aren't equal, though they can print alike.
 - A printed effect doesn't show its greatest depth, so one that's read back is only as deep as its inputs or its outputs.
 - In the notation, the parentheses are optional, and `--` needs white space between it and an item. Any of Unicode's white space will do, such as a no-break space.
 - A `(` at the very start and a `)` at the very end are the effect's own, unless the first and last words each have as many `(` as `)`, as in `(a,b) -- (b,a)`. With spaces inside them, they always are.
@@ -33,6 +35,11 @@
 - In the notation, an output placeholder that no input has is marked with a `?` straight after its first `'`, each time that it appears, as in `( -- '?a '?a )`. It's refused without the mark, and the mark is refused on any other placeholder.
 - The mark isn't part of the name, and needs a name after it. So `'?'a` is the marked form of `''a`, and `'?` is a bad placeholder. A word with a bad name is refused for that, whether or not its mark belongs.
 - A printed effect has the mark on just the outputs that need it. `Effect.new`, `inputs()`, `outputs()` and an item printed by itself have no marks.
+- An effect from `Effect.new` prints with the names that it was given. A name that the notation can't spell is printed as the placeholder's letter, which is its name in `inputs()` and `outputs()`.
+- In an effect from `compose`, `merge` or `repeat`, a placeholder is named for the deepest input that has it, by the first step in the list to take that item. One that no input has keeps its letter.
+- A routine's effect has letters, and those are its names when it's a step.
+- If several placeholders would be printed with one name, the leftmost that was given it keeps it. The others add `_2`, `_3` and so on from the left, skipping any name that the effect already has.
+- A combined step passes on the names that it was given, and not the numbers or letters that stand in for them in print. So how steps are grouped doesn't change what's printed.
 - `Effect.parse` checks the `--` first. After that, its failure is about the first wrong word from the left.
 - A routine's labels are checked first, then all of its depths, and then its types. A line that can't be reached is only checked for its label names.
 - Of the labels that are defined again or never defined, the one on the earliest line is blamed, and in a branch, the first such name.
