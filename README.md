@@ -53,7 +53,7 @@ An output whose placeholder no input has, such as a null, fits whichever type is
 | `merge(branches)` | any one of the branches | `Mismatch`, `Unbalanced`, `NoBranches` |
 | `repeat(body)` | the body any number of times, including none | `Mismatch`, `Unbalanced` |
 
-A branch or a loop doesn't take a condition by itself, so put a step such as `flag --` before it. A loop that runs at least once is its body, followed by `repeat` of that body.
+A branch or a loop doesn't take a condition by itself, so put a step such as `flag --` before it. A loop that runs at least once is its body, followed by `repeat` of that body. The routine `top:, body, branch top` also runs its body at least once, but it has the effect of `repeat(body)` alone, since both ways into `top` have to bring the same types. With a body of `( 'a -- number )`, that routine needs a `number`, where the body followed by `repeat` takes any type.
 
 - A `Mismatch` has the `step`'s name, its `index` in the list, the stack `position` (0 is the top), and the `expected` and `found` types. Its `side` says whether that's among the step's `:inputs`, or in the stack that it leaves (`:outputs`).
 - `Unbalanced` has the `step`, its `index`, and the `expected` and `found` change in depth.
