@@ -114,16 +114,18 @@ fn parse_item<T: Owned>(word: Str, type_named: fn(Str) -> T?) -> Item<T> {
   }
 
   name = word.strip_prefix(marked_prefix) else word.trim_prefix("'")
-  if name.is_empty() or not is_placeholder_name(name) { fail NotationError.bad_placeholder(word) }
+  if not is_placeholder_name(name) { fail NotationError.bad_placeholder(word) }
   :placeholder(name)
 }
 
 // A stray comma or parenthesis would make a new placeholder, which is free to be any type. A ' may
 // only be at a name's ends, as in 'a', since 'a'b is two items with a space missing.
-fn is_placeholder_name(name: Str) -> Bool { name.trim_chars("'").chars.all(is_name_char) }
+fn is_placeholder_name(name: Str) -> Bool {
+  not name.is_empty() and name.trim_chars("'").chars.all(is_name_char)
+}
 
 fn is_name_char(c: Char) -> Bool {
-  is_visible = unicode.is_printable(c) and not unicode.is_default_ignorable(c)
+  is_visible = unicode.is_printable(c) and c != ' ' and not unicode.is_default_ignorable(c)
   c is '_' | '-' or (is_visible and not unicode.is_punctuation_or_symbol(c))
 }
 
@@ -138,10 +140,11 @@ Item<T: Owned + Shown> is Shown {
 
 Effect<T: Owned + Copy + Equal + Shown> is Shown {
   fn text(self) -> Text {
+    items = @printed_items()
     var text = "( "
-    for item in @inputs() { text.add("{item} ") }
+    for item in items[..@input_count()] { text.add("{item} ") }
     text.add("{separator} ")
-    for at, item in @outputs() {
+    for at, item in items[@input_count()..] {
       is_new = @slots[@input_count() + at] is :like(first) and first >= @input_count()
       if is_new and item is :placeholder(name) {
         text.add("{marked_prefix}{name} ")

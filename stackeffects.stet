@@ -12,6 +12,7 @@ part laws
 part layout
 part lines
 part meaning
+part naming
 part notation
 part problems
 part room
@@ -42,23 +43,28 @@ pub type Item<T: Owned> = known(T) | placeholder(Text)
 // What one step, or a whole program, does to the top of the stack.
 pub type Effect<T: Owned + Copy + Equal> {
   // The inputs and then the outputs. Each placeholder is like its own first appearance, so there's
-  // only one way to store an effect, and `==` can compare the fields.
+  // only one way to store them, and `==` can compare them as they are.
   slots: List<Slot<T>>,
   depths: Depths,
+  // What the first few placeholders are called, which only matters in print. The rest have letters.
+  // A name may be here twice, or be one that the notation can't spell.
+  names: List<Text> = [],
 } where slots.size == depths.before + depths.after
   claim is_canonical(@slots)
 
-Effect is Equal
+Effect<T> is Equal {
+  fn equals(self, other: Self) -> Bool { @slots == other.slots and @depths == other.depths }
+}
 
 pub fn Effect.new(inputs: [Item<T>], outputs: [Item<T>]) -> Effect<T> {
   claim result.input_count() == inputs.size and result.output_count() == outputs.size
   claim result.greatest_depth() == max(inputs.size, outputs.size)
   claim stands_for(result.slots, inputs + outputs)
 
-  Effect {
-    slots: without_names(inputs + outputs),
-    depths: Depths.of_step(inputs.size, outputs.size),
-  }
+  items = inputs + outputs
+  slots = without_names(items)
+  names = written_names(items, slots)
+  Effect { slots, depths: Depths.of_step(inputs.size, outputs.size), names }
 }
 
 // The items that have to be on the stack. Placeholders are named a, b, c and so on, in the order
@@ -122,7 +128,7 @@ fn without_names<T: Owned + Copy + Equal>(items: [Item<T>]) -> List<Slot<T>> {
   slots
 }
 
-fn with_names<T: Owned + Copy + Equal>(slots: [Slot<T>]) -> List<Item<T>> {
+fn with_names<T: Owned + Copy + Equal>(slots: [Slot<T>], names: [Text] = []) -> List<Item<T>> {
   proved require is_canonical(slots)
 
   claim result.size == slots.size and every at, item in result { is_listed_as(slots, at, item) }
@@ -136,7 +142,7 @@ fn with_names<T: Owned + Copy + Equal>(slots: [Slot<T>]) -> List<Item<T>> {
       :known(kind) => items.push(:known(kind))
       :like(first) if first < at => items.push(items[first])
       :like(_) => {
-        items.push(:placeholder(placeholder_name(name_count)))
+        items.push(:placeholder(name_or_letter(names, name_count)))
         name_count += 1
       }
     }

@@ -27,7 +27,7 @@ test "the spelling that the failure suggests is accepted" {
   word = each("'a", "''a", "'a'", "''", "'--", "'größe")
   suggested = complaint_about("-- {word}").cut_last(' ').1 else ""
   expect suggested == "'?{word[1..]}"
-  expect "{effect("-- {suggested}")}" == "( -- '?a )"
+  expect "{effect("-- {suggested}")}" == "( -- {suggested} )"
 }
 
 test "the -- is checked first, and then the words from the left" {
@@ -69,17 +69,17 @@ test "a mark comes once, straight after the first ', and before a good name" {
 
 expect effect("-- ?a") fails :unknown_type("?a")
 
-expect "{effect("-- '?null")}" == "( -- '?a )"
+expect "{effect("-- '?null")}" == "( -- '?null )"
 
 test "the mark is printed each time, on just the outputs that no input has" {
   original = effect("'x -- '?n 'x '?m '?n")
-  expect "{original}" == "( 'a -- '?b 'a '?c '?b )"
+  expect "{original}" == "( 'x -- '?n 'x '?m '?n )"
   expect effect("{original}") == original
 }
 
 test "Effect.new takes any names, and none of them is a mark" {
   made = Effect<Kind>.new([:placeholder("?a")], [:placeholder("a"), :placeholder("?a")])
-  expect "{made}" == "( 'a -- '?b 'a )"
+  expect "{made}" == "( 'a_2 -- '?a 'a_2 )"
 }
 
 test "an item printed by itself has no mark" { expect "{effect("-- '?n").outputs()[0]}" == "'a" }
@@ -96,6 +96,23 @@ test "marks are printed after the alphabet runs out" {
   items = List.filled_by(28, at => Item<Kind>.placeholder("item {at}"))
   made = Effect.new(items[..27], items[26..])
   expect "{made}".ends_with(" 'z 'a1 -- 'a1 '?b1 )") and effect("{made}") == made
+}
+
+// Renames a printed effect's placeholders to a, b, c and so on, and leaves all else as it is.
+fn with_letters(text: Str) -> Text {
+  var names = List<Text>(), words = List<Text>()
+  for word in text.split(' ') {
+    prefix = if word.starts_with("'?") { "'?" } else { "'" }
+    if word.strip_prefix(prefix) is some(name) {
+      number = names.find(name) else names.size
+      names.push_unique(name)
+      words.push("{prefix}{Char('a' + u8(number))}")
+    } else {
+      words.push(word)
+    }
+  }
+
+  words.join(" ")
 }
 
 test "however an effect was made, it's printed with the right marks and reads back" (
@@ -117,7 +134,7 @@ test "however an effect was made, it's printed with the right marks and reads ba
       if made.inputs().has(item) { "{item} " } else { "{item} ".replace("'", "'?") }
     })
 
-    expect "{made}" == "( {taken.join("")}-- {left.join("")})"
+    expect with_letters("{made}") == "( {taken.join("")}-- {left.join("")})"
 
     read_back = parsed("{made}")
     expect read_back.inputs() == made.inputs() and read_back.outputs() == made.outputs()

@@ -39,7 +39,9 @@ test "a slip beside a placeholder isn't taken for part of its name" {
 }
 
 expect "{parsed("--")}" == "( -- )"
-expect "{parsed("'top 'next flag -- 'next text '?new")}" == "( 'a 'b flag -- 'b text '?c )"
+
+expect "{parsed("'top 'next flag -- 'next text '?new")}"
+  == "( 'top 'next flag -- 'next text '?new )"
 
 test "a printed effect reads back the same" (shape: Shape) {
   effect = effect_of(shape)

@@ -1,0 +1,62 @@
+part of stackeffects
+
+// The names that an effect's placeholders are printed with. Placeholders are numbered from 0, in
+// the order in which they first appear, and a list of their names is in that order too.
+
+// Whether a slot is a placeholder's first appearance.
+fn is_first_use<T: Owned>(slots: [Slot<T>], at: Size) -> Bool {
+  slots.get(at) is some(:like(first)) and first == at
+}
+
+// A placeholder that's past the end of the names has its letter.
+fn name_or_letter(names: [Text], number: Size) -> Text {
+  names.get(number) else placeholder_name(number)
+}
+
+fn written_names<T: Owned>(items: [Item<T>], slots: [Slot<T>]) -> List<Text> {
+  var names = List<Text>()
+  for at, item in items {
+    if item is :placeholder(name) and is_first_use(slots, at) { names.push(name) }
+  }
+
+  names
+}
+
+// The inputs and then the outputs, as they're printed.
+fn Effect.printed_items(self) -> List<Item<T>> {
+  var count: Size = 0
+  for at in 0..@slots.size {
+    if is_first_use(@slots, at) { count += 1 }
+  }
+
+  with_names(@slots, readable_names(@names, count))
+}
+
+// What's printed has to read back, so each placeholder needs a name of its own that the notation
+// can spell. One that has no such name takes its letter, and a name that's taken gets a suffix.
+fn readable_names(given: [Text], count: Size) -> List<Text> {
+  // The given names are handed out first, so that no letter or suffix can displace one.
+  var owners = Map<Text, Size>()
+  for number, name in given {
+    if is_placeholder_name(name) { _ = owners.get_or_insert(name, number) }
+  }
+
+  var names = List<Text>(), last_suffixes = Map<Text, Int>()
+  for number in 0..count {
+    stem = match given.get(number) {
+      some(name) if is_placeholder_name(name) => name
+      else => placeholder_name(number)
+    }
+
+    var name: Text = stem
+    while owners.get_or_insert(name, number) != number {
+      edit suffix = last_suffixes.get_or_insert(stem, 1)
+      suffix += 1
+      name = "{stem}_{suffix}"
+    }
+
+    names.push(name)
+  }
+
+  names
+}
