@@ -76,13 +76,14 @@ pub fn compose<T: Owned + Copy + Equal>(steps: [Step<T>]) -> Effect<T> fails Mis
       }
   }
 
-  var depths = Depths.of_step(0, 0)
+  var depths = Depths.of_step(0, 0), taken: List<Size> = [0]
   for at, step in steps {
     invariant depths.before == depth_needed(steps[..at])
       and depths.change() == total_change(steps[..at])
       and depths.rise() == greatest_rise(steps[..at])
 
     depths = depths.then(step.effect.depths)
+    taken.push(depths.before)
   }
 
   var types = Draft<T>.unchanged(depths.before)
@@ -106,7 +107,9 @@ pub fn compose<T: Owned + Copy + Equal>(steps: [Step<T>]) -> Effect<T> fails Mis
   }
 
   proof run_has_depths(steps)
-  Effect { slots: types.finish(), depths }
+  slots = types.finish()
+  names = inherited_names(slots[..depths.before], steps, taken)
+  Effect { slots, depths, names }
 }
 
 // Returns an effect that holds whichever one of the branches is taken. Their depths are checked
@@ -172,7 +175,7 @@ pub fn merge<T: Owned + Copy + Equal>(branches: [Step<T>]) -> Effect<T>
   }
 
   first = branches.first() else fail NoBranches {}
-  var depths = first.effect.depths
+  var depths = first.effect.depths, taken: List<Size> = [0]
   for index, branch in branches {
     invariant every done in branches[..index] {
       done.effect.depth_change() == depths.change()
@@ -184,6 +187,7 @@ pub fn merge<T: Owned + Copy + Equal>(branches: [Step<T>]) -> Effect<T>
 
     check_balance(branch, index, expected: depths.change())
     depths = depths.or_else(branch.effect.depths)
+    taken.push(depths.before)
   }
 
   var types = Draft<T>.unrelated(depths.before, depths.after)
@@ -203,7 +207,9 @@ pub fn merge<T: Owned + Copy + Equal>(branches: [Step<T>]) -> Effect<T>
     }
   }
 
-  Effect { slots: types.finish(), depths }
+  slots = types.finish()
+  names = inherited_names(slots[..depths.before], branches, taken)
+  Effect { slots, depths, names }
 }
 
 // Returns the effect of running a loop's body any number of times, including none. The body has to
@@ -247,7 +253,10 @@ pub fn repeat<T: Owned + Copy + Equal>(body: Step<T>) -> Effect<T> fails Mismatc
     fail problem
   }
 
-  Effect { slots: types.finish(), depths: body.effect.depths }
+  slots = types.finish()
+  var names = List<Text>()
+  body.effect.pass_names(edit names, slots, 0, body.effect.input_count())
+  Effect { slots, depths: body.effect.depths, names }
 }
 
 fn check_balance<T: Owned + Copy + Equal>(step: Step<T>, index: Size, expected: Int) {

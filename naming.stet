@@ -22,6 +22,39 @@ fn written_names<T: Owned>(items: [Item<T>], slots: [Slot<T>]) -> List<Text> {
   names
 }
 
+// Names the placeholders among a combined effect's inputs. `taken` has how many of those inputs had
+// been taken before each step, from the top down, and then how many there are in all.
+fn inherited_names<T: Owned + Copy + Equal>(
+  inputs: [Slot<T>],
+  steps: [Step<T>],
+  taken: [Size],
+) -> List<Text> {
+  var names = List<Text>()
+
+  // The deepest inputs are named first, and they were the last to be taken.
+  for index, step in reverse steps {
+    step.effect.pass_names(
+      edit names,
+      inputs,
+      inputs.size - taken[index + 1],
+      inputs.size - taken[index],
+    )
+  }
+
+  names
+}
+
+// Adds this step's names for the placeholders that first appear in `inputs[from..to]`. The step's
+// deepest input is the one at `from`.
+fn Effect.pass_names(self, edit names: List<Text>, inputs: [Slot<T>], from: Size, to: Size) {
+  var number: Size = 0
+  for at in from..to {
+    // Combining only narrows types, so a placeholder that's new there is new in the step too.
+    if is_first_use(inputs, at) { names.push(name_or_letter(@names, number)) }
+    if is_first_use(@slots, at - from) { number += 1 }
+  }
+}
+
 // The inputs and then the outputs, as they're printed.
 fn Effect.printed_items(self) -> List<Item<T>> {
   var count: Size = 0

@@ -12,7 +12,7 @@ expect composed("rot rot") == "( 'a 'b 'c -- 'c 'a 'b )"
 expect composed("over over equal") == "( 'a 'a -- 'a 'a flag )"
 
 // A type that a late step needs reaches back to the inputs, and on to their other copies.
-expect composed("over length") == "( text 'a -- text 'a int )"
+expect composed("over length") == "( text 'b -- text 'b int )"
 
 // Each use of a step has placeholders of its own.
 expect composed("one dup hello dup") == "( -- int int text text )"

@@ -1,6 +1,6 @@
 // The names that an effect's placeholders are printed with.
 
-import ../stackeffects { Effect, Item }
+import ../stackeffects { Effect, Item, Line, Step, check_routine, compose, merge, repeat }
 import ./assembler { Kind }
 
 fn effect(text: Str) -> Effect<Kind> { Effect.parse(text, Kind.from_name) }
@@ -60,4 +60,78 @@ test "names don't count when steps are compared, or in the key that README.md su
   effects = [effect("'x --"), effect("'y --"), effect("flag --")]
   keys = effects.map(made => (made.inputs(), made.outputs(), made.greatest_depth()))
   expect Set.of(keys).size == 2
+}
+
+const dictionary: Map<Text, Text> = Map.of_pairs([
+  ("swap", "'below 'top -- 'top 'below"),
+  ("dup", "'item -- 'item 'item"),
+  ("drop", "'junk --"),
+  ("nip", "'old 'new -- 'new"),
+  ("null", "-- '?nothing"),
+  ("negate", "number -- number"),
+  ("skip", "--"),
+])
+
+// Commas set the steps apart, and each is a word of the dictionary or is in the notation.
+fn steps(text: Str) -> List<Step<Kind>> {
+  text.split(',').map(step => effect(dictionary.get(step.trim()) else step).named(step))
+}
+
+fn composed(text: Str) -> Text { printed(compose(steps(text))) }
+
+fn merged(text: Str) -> Text { printed(merge(steps(text))) }
+
+test "a placeholder is named by the first step to take its deepest input" {
+  expect composed("swap, dup") == "( 'below 'top -- 'top 'below 'below )"
+  expect composed("dup, swap") == "( 'item -- 'item 'item )"
+  expect composed("drop, swap") == "( 'below 'top 'junk -- 'top 'below )"
+  expect composed("dup, drop, 'same 'same --") == "( 'same 'same -- )"
+}
+
+test "a combined step passes its names on" {
+  group = compose(steps("drop, swap")).named("group")
+  expect printed(compose([group] + steps("negate"))) == "( number 'top 'junk -- 'top number )"
+}
+
+test "the first branch to take an item names it" {
+  expect merged(each("drop, nip", "nip, drop")) == "( 'old 'old -- 'old )"
+  expect merged("dup, 'x 'y -- 'x 'y 'y") == "( 'x 'item -- 'x 'item 'item )"
+  expect merged("'x 'y -- 'x 'y 'y, dup") == "( 'x 'y -- 'x 'y 'y )"
+  expect merged("skip, swap") == "( 'below 'below -- 'below 'below )"
+}
+
+test "a loop has its body's names" {
+  expect printed(repeat(steps("swap")[0])) == "( 'below 'below -- 'below 'below )"
+}
+
+test "in a combined effect, a placeholder that no input has keeps its letter" {
+  expect composed("dup, null") == "( 'item -- 'item 'item '?b )"
+  expect composed("null") == "( -- '?a )" and merged("null") == "( -- '?a )"
+}
+
+test "a routine's effect has letters, and passes them on" {
+  report = check_routine(steps("swap, dup").map(step => Line<Kind>.step(step)))
+  routine = report.effect() else panic("it reaches its end")
+  expect printed(routine) == "( 'a 'b -- 'b 'a 'a )"
+  expect report.stack_before(1) == placeholders(["b", "a"])
+
+  step = routine.named("routine")
+  expect printed(compose(steps("drop") + [step])) == "( 'a 'b 'junk -- 'b 'a 'a )"
+  expect printed(compose([step] + steps("drop, drop, nip"))) == "( 'old 'a 'b -- 'b )"
+}
+
+test "two placeholders are never printed with one name" {
+  expect composed("drop, drop, drop") == "( 'junk 'junk_2 'junk_3 -- )"
+  expect merged("dup, 'item 'y -- 'item 'y 'y") == "( 'item 'item_2 -- 'item 'item_2 'item_2 )"
+  expect composed("'b -- 'b, null") == "( 'b -- 'b '?b_2 )"
+}
+
+test "a suffix never displaces a name" {
+  expect composed("'junk_2 --, drop, drop") == "( 'junk 'junk_3 'junk_2 -- )"
+}
+
+test "a suffix is only there while it's needed" {
+  group = compose(steps("'x -- 'x, 'x 'y -- 'y 'x")).named("group")
+  expect printed(group.effect) == "( 'x 'x_2 -- 'x_2 'x )"
+  expect printed(compose([group] + steps("negate"))) == "( number 'x -- 'x number )"
 }
