@@ -4,20 +4,22 @@
 import random
 import ../stackeffects { Effect, Item, Mismatch, Side, Step, Unbalanced, compose, merge, repeat }
 import ./helpers { Kind, Shape, Word, effect_of, item_of }
+import ./plain_names { plain_text, taken_in_choice, taken_in_sequence, with_names_from }
 
 type Row = List<Item<Kind>>
 
 // An effect, as the plain checker keeps it.
 pub data PlainStep { inputs: Row, outputs: Row, greatest: Int }
 
-// One effect, as each of the two checkers worked it out for itself.
-pub data Twin { real: Effect<Kind>, plain: PlainStep }
+// One effect, as each of the two checkers worked it out for itself. `named_inputs` are the plain
+// checker's inputs, with the names that it passes on.
+pub data Twin { real: Effect<Kind>, plain: PlainStep, named_inputs: Row }
 
 pub fn twin_of(shape: Shape) -> Twin {
   inputs = shape.inputs.map(item_of)
   outputs = shape.outputs.map(item_of)
   plain = PlainStep { inputs, outputs, greatest: max(inputs.size, outputs.size) }
-  Twin { real: effect_of(shape), plain }
+  Twin { real: effect_of(shape), plain, named_inputs: inputs }
 }
 
 type Outcome = fits(PlainStep) | mismatch(Int, Side, Int, Kind, Kind) | unbalanced(Int, Int, Int)
@@ -147,7 +149,7 @@ fn refused(real: Outcome, expected: Outcome) -> Twin? {
   none
 }
 
-fn accepted(real: Effect<Kind>, expected: Outcome) -> Twin? {
+fn accepted(real: Effect<Kind>, expected: Outcome, taken: Row) -> Twin? {
   found = PlainStep {
     inputs: real.inputs(),
     outputs: real.outputs(),
@@ -156,7 +158,9 @@ fn accepted(real: Effect<Kind>, expected: Outcome) -> Twin? {
 
   expect expected == :fits(found)
   :fits(plain) = expected else return none
-  Twin { real, plain }
+  items = with_names_from(taken, plain.inputs + plain.outputs)
+  expect "{real}" == plain_text(plain.inputs, plain.outputs, items)
+  Twin { real, plain, named_inputs: items[..taken.size] }
 }
 
 fn real_steps(twins: [Twin]) -> List<Step<Kind>> {
@@ -166,12 +170,14 @@ fn real_steps(twins: [Twin]) -> List<Step<Kind>> {
 // Each of these three expects one answer from both checkers, and returns none if it's a refusal.
 pub fn compose_both(steps: [Twin]) -> Twin? {
   expected = plain_compose(steps.map(step => step.plain))
-  accepted(compose(real_steps(steps)), expected) catch e { refused(mismatched(e), expected) }
+  taken = taken_in_sequence(steps.map(step => (step.named_inputs, step.plain.outputs.size)))
+  accepted(compose(real_steps(steps)), expected, taken) catch e { refused(mismatched(e), expected) }
 }
 
 pub fn merge_both(branches: [Twin]) -> Twin? {
   expected = plain_merge(branches.map(branch => branch.plain))
-  accepted(merge(real_steps(branches)), expected) catch e {
+  taken = taken_in_choice(branches.map(branch => branch.named_inputs))
+  accepted(merge(real_steps(branches)), expected, taken) catch e {
     match e {
       Mismatch(problem) => refused(mismatched(problem), expected)
       Unbalanced(problem) => refused(unbalanced(problem), expected)
@@ -182,7 +188,7 @@ pub fn merge_both(branches: [Twin]) -> Twin? {
 
 pub fn repeat_both(body: Twin) -> Twin? {
   expected = plain_repeat(body.plain)
-  accepted(repeat(body.real.named("step 0")), expected) catch e {
+  accepted(repeat(body.real.named("step 0")), expected, body.named_inputs) catch e {
     match e {
       Mismatch(problem) => refused(mismatched(problem), expected)
       Unbalanced(problem) => refused(unbalanced(problem), expected)

@@ -1,5 +1,6 @@
 // The names that an effect's placeholders are printed with.
 
+import random
 import ../stackeffects { Effect, Item, Line, Step, check_routine, compose, merge, repeat }
 import ./assembler { Kind }
 
@@ -134,4 +135,17 @@ test "a suffix is only there while it's needed" {
   group = compose(steps("'x -- 'x, 'x 'y -- 'y 'x")).named("group")
   expect printed(group.effect) == "( 'x 'x_2 -- 'x_2 'x )"
   expect printed(compose([group] + steps("negate"))) == "( number 'x -- 'x number )"
+}
+
+test "how steps are grouped doesn't change what's printed" (seed: u64) {
+  var rng = random.new(seed)
+  words = steps("swap, dup, drop, nip, null, negate, skip, 'b 'b -- 'b, 'a 'junk_2 'top -- 'a")
+  program = List.filled_by(8, _ => words[rng.below(words.size)])
+  whole = printed(compose(program))
+  for to in 0..=program.size {
+    for from in 0..=to {
+      group = compose(program[from..to]).named("group")
+      expect printed(compose(program[..from] + [group] + program[to..])) == whole
+    }
+  }
 }
