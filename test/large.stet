@@ -42,6 +42,11 @@ fn main() {
   marked = step("{inputs} -- {inputs.replace("'", "'?new-")} {inputs}").effect
   check("many marks", "{marked}".count("?") == count and step("{marked}").effect == marked)
 
+  // Every placeholder wants the same name.
+  drops = compose(many("'junk --") + many("'junk --"))
+  text = "{drops}"
+  check("one name", text.ends_with(" 'junk_1000000 -- )") and step(text).effect == drops)
+
   slip = "{step("{inputs} -- {inputs} 'itme").effect}" catch e { "{e}" }
   check("a late slip", slip.starts_with("no input has the placeholder 'itme,"))
 }

@@ -19,6 +19,14 @@ test "small steps stay cheap, wherever a deep one is among them" {
   expect compose(steps).depth_change() == steps.size * change
 }
 
+test "printing stays cheap when many placeholders want one name, and its suffixes are taken" {
+  suffixed = Effect.new(List.filled_by(count, at => Item<Kind>.placeholder("x_{at}")), [])
+  drops = List.filled(count, parsed("'x --").named("drop"))
+  text = "{compose(drops + [suffixed.named("suffixed")])}"
+  expect text.contains(" 'x_{count - 1} 'x 'x_{count} ")
+  expect text.ends_with(" 'x_{2 * count - 2} -- )")
+}
+
 fn step(notation: Str) -> Line<Kind> { :step(parsed(notation).named(notation)) }
 
 test "labels stay cheap on a deep stack" {
