@@ -6,7 +6,7 @@ part of stackeffects
 pub data Step<T: Owned + Copy + Equal> { name: Text, effect: Effect<T> }
 
 pub fn Effect.named(take self, name: Str) -> Step<T> {
-  claim result.name == name and result.effect == self
+  claim result.name == name and identical(result.effect, self)
 
   Step { name, effect: self }
 }

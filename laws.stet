@@ -85,8 +85,10 @@ pub proof fn grouping_is_ignored<T: Owned + Copy + Equal>(
 
   claim if outcome(grouped) returns first and outcome(steps) returns second { first == second }
 
-  grouping_keeps_runs(steps, from, to, group, grouped)
-  grouping_keeps_depths(steps, from, to, group, grouped)
+  spliced = steps[..from] + [group] + steps[to..]
+  equal_steps_agree(grouped, spliced)
+  grouping_keeps_runs(steps, from, to, group, spliced)
+  grouping_keeps_depths(steps, from, to, group, spliced)
   if compose(grouped) returns first { allows_itself(first) }
   if compose(steps) returns second { allows_itself(second) }
   if compose(grouped) returns first and compose(steps) returns second {

@@ -66,6 +66,25 @@ spec fn is_listed_as<T: Owned + Equal>(slots: [Slot<T>], at: Int, item: Item<T>)
   }
 }
 
+// The same, where the first few placeholders have names of their own.
+spec fn is_named_as<T: Owned + Equal>(
+  slots: [Slot<T>],
+  names: [Text],
+  at: Int,
+  item: Item<T>,
+) -> Bool {
+  0 <= at < slots.size and match slots[at] {
+    :known(kind) => item is :known(same) and same == kind
+    :like(first) => item is :placeholder(name) and name.bytes == name_at(slots, names, first)
+  }
+}
+
+// The name of the placeholder that first appears at an index.
+spec fn name_at<T: Owned>(slots: [Slot<T>], names: [Text], first: Int) -> [u8] {
+  number = placeholders_before(slots, first)
+  if number < names.size { names[number].bytes } else { nth_name(number) }
+}
+
 spec fn placeholders_before<T: Owned>(slots: [Slot<T>], end: Int) -> Int {
   claim 0 <= result <= max(end, 0)
 

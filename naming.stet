@@ -29,6 +29,8 @@ fn inherited_names<T: Owned + Copy + Equal>(
   steps: [Step<T>],
   taken: [Size],
 ) -> List<Text> {
+  proved require taken.size == steps.size + 1 and every count in taken { count <= inputs.size }
+
   var names = List<Text>()
 
   // The deepest inputs are named first, and they were the last to be taken.

@@ -131,7 +131,9 @@ fn without_names<T: Owned + Copy + Equal>(items: [Item<T>]) -> List<Slot<T>> {
 fn with_names<T: Owned + Copy + Equal>(slots: [Slot<T>], names: [Text] = []) -> List<Item<T>> {
   proved require is_canonical(slots)
 
-  claim result.size == slots.size and every at, item in result { is_listed_as(slots, at, item) }
+  claim result.size == slots.size
+    and every at, item in result { is_named_as(slots, names, at, item) }
+  claim names.size > 0 or every at, item in result { is_listed_as(slots, at, item) }
 
   var items = List<Item<T>>(), name_count = 0
   for at, slot in slots {

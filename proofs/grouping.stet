@@ -21,6 +21,25 @@ proof fn same_meaning_is_equal<T: Owned + Copy + Equal>(first: Effect<T>, second
   claim first == second
 }
 
+// Equal steps may still have different names for their placeholders.
+proof fn equal_steps_agree<T: Owned + Copy + Equal>(first: [Step<T>], second: [Step<T>]) {
+  require first == second
+
+  claim total_change(first) == total_change(second)
+  claim depth_needed(first) == depth_needed(second)
+  claim greatest_rise(first) == greatest_rise(second)
+  claim every before: Row<T>, after: Row<T> {
+    can_run(first, before, after) == can_run(second, before, after)
+  }
+
+  if first.size > 0 {
+    last = first.size - 1
+    equal_steps_agree(first[..last], second[..last])
+    run_continues(first, last)
+    run_continues(second, last)
+  }
+}
+
 proof fn run_splits_in_three<T: Owned + Copy + Equal>(
   steps: [Step<T>],
   from: Int,
@@ -53,7 +72,8 @@ proof fn grouping_keeps_runs<T: Owned + Copy + Equal>(
   group: Step<T>,
   grouped: [Step<T>],
 ) {
-  require 0 <= from <= to <= steps.size, grouped == steps[..from] + [group] + steps[to..]
+  require 0 <= from <= to <= steps.size
+  require identical(grouped, steps[..from] + [group] + steps[to..])
   require every before: Row<T>, after: Row<T> {
     group.effect.allows(before, after) == can_run(steps[from..to], before, after)
   }
@@ -85,7 +105,8 @@ proof fn grouping_keeps_depths<T: Owned + Copy + Equal>(
   group: Step<T>,
   grouped: [Step<T>],
 ) {
-  require 0 <= from <= to <= steps.size, grouped == steps[..from] + [group] + steps[to..]
+  require 0 <= from <= to <= steps.size
+  require identical(grouped, steps[..from] + [group] + steps[to..])
   require group.effect.depth_change() == total_change(steps[from..to])
   require group.effect.input_count() == depth_needed(steps[from..to])
   require group.effect.depths.rise() == greatest_rise(steps[from..to])
