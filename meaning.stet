@@ -85,6 +85,11 @@ spec fn name_at<T: Owned>(slots: [Slot<T>], names: [Text], first: Int) -> [u8] {
   if number < names.size { names[number].bytes } else { nth_name(number) }
 }
 
+// Whether there's a name for a placeholder that the notation can spell, and no earlier one has.
+spec fn is_printable(names: [Text], number: Int) -> Bool {
+  names.get(number) is some(name) and is_placeholder_name(name) and not names[..number].has(name)
+}
+
 spec fn placeholders_before<T: Owned>(slots: [Slot<T>], end: Int) -> Int {
   claim 0 <= result <= max(end, 0)
 
@@ -106,6 +111,18 @@ spec fn spells<T: Owned>(word: Str, item: Item<T>, is_marked: Bool) -> Bool {
     :known(_) => word == "'" or not word.starts_with("'")
     :placeholder(name) => word.starts_with("'?") == is_marked
       and word.bytes == (if is_marked { "'?".bytes } else { "'".bytes }) + name.bytes
+  }
+}
+
+spec fn can_be_spelled<T: Owned>(item: Item<T>) -> Bool {
+  if item is :placeholder(name) { is_placeholder_name(name) } else { true }
+}
+
+// Whether the words spell the items in order, with or without marks, apart from one in the middle.
+spec fn spell_all<T: Owned>(words: [Str], middle: Int, items: [Item<T>]) -> Bool {
+  words.size == items.size + 1 and every at, item in items {
+    word = words[if at < middle { at } else { at + 1 }]
+    spells(word, item, word.starts_with("'?"))
   }
 }
 

@@ -13,9 +13,29 @@ fn name_or_letter(names: [Text], number: Size) -> Text {
   names.get(number) else placeholder_name(number)
 }
 
-fn written_names<T: Owned>(items: [Item<T>], slots: [Slot<T>]) -> List<Text> {
+fn written_names<T: Owned + Equal>(items: [Item<T>], slots: [Slot<T>]) -> List<Text> {
+  proved require stands_for(slots, items) and is_canonical(slots)
+
+  claim every at, item in items { is_named_as(slots, result, at, item) }
+  claim result.size == placeholders_before(slots, slots.size)
+  claim every number, name in result {
+    items.has(:placeholder(name)) and not result[..number].has(name)
+  }
+
   var names = List<Text>()
   for at, item in items {
+    invariant names.size == placeholders_before(slots, at)
+    invariant every number, name in names {
+      items[..at].has(:placeholder(name)) and not names[..number].has(name)
+    }
+
+    invariant every done in 0..at {
+      if slots[done] == :like(done) {
+        names.get(placeholders_before(slots, done)) is some(name)
+          and items[done] == :placeholder(name)
+      }
+    }
+
     if item is :placeholder(name) and is_first_use(slots, at) { names.push(name) }
   }
 
@@ -59,8 +79,20 @@ fn Effect.pass_names(self, edit names: List<Text>, inputs: [Slot<T>], from: Size
 
 // The inputs and then the outputs, as they're printed.
 fn Effect.printed_items(self) -> List<Item<T>> {
+  // Whatever the names are, two items are printed alike just if they have to have one type.
+  claim stands_for(@slots, result)
+
+  // A name that can be spelled is printed, unless an earlier placeholder has it too.
+  claim every at, slot in @slots {
+    if slot is :like(first) and is_printable(@names, placeholders_before(@slots, first)) {
+      is_named_as(@slots, @names, at, result[at])
+    }
+  }
+
   var count: Size = 0
   for at in 0..@slots.size {
+    invariant count == placeholders_before(@slots, at)
+
     if is_first_use(@slots, at) { count += 1 }
   }
 
@@ -70,14 +102,33 @@ fn Effect.printed_items(self) -> List<Item<T>> {
 // What's printed has to read back, so each placeholder needs a name of its own that the notation
 // can spell. One that has no such name takes its letter, and a name that's taken gets a suffix.
 fn readable_names(given: [Text], count: Size) -> List<Text> {
+  claim result.size == count and every i in 0..count, j in 0..i { result[i] != result[j] }
+  claim every number, name in result {
+    if is_printable(given, number) { name == given[number] }
+  }
+
   // The given names are handed out first, so that no letter or suffix can displace one.
   var owners = Map<Text, Size>()
   for number, name in given {
+    invariant every taken, owner in owners { owner < number and given[owner] == taken }
+    invariant every done in 0..number {
+      if is_printable(given, done) { owners.get(given[done]) == done }
+    }
+
     if is_placeholder_name(name) { _ = owners.get_or_insert(name, number) }
   }
 
   var names = List<Text>(), last_suffixes = Map<Text, Int>()
   for number in 0..count {
+    invariant every done, chosen in names { owners.get(chosen) == done }
+    invariant every other, wanted in given {
+      if is_printable(given, other) { owners.get(wanted) == other }
+    }
+
+    invariant every done, chosen in names {
+      if is_printable(given, done) { chosen == given[done] }
+    }
+
     stem = match given.get(number) {
       some(name) if is_placeholder_name(name) => name
       else => placeholder_name(number)
@@ -85,6 +136,13 @@ fn readable_names(given: [Text], count: Size) -> List<Text> {
 
     var name: Text = stem
     while owners.get_or_insert(name, number) != number {
+      invariant every done, chosen in names { owners.get(chosen) == done }
+      invariant every other, wanted in given {
+        if is_printable(given, other) { owners.get(wanted) == other }
+      }
+
+      invariant if is_printable(given, number) { name == given[number] }
+
       edit suffix = last_suffixes.get_or_insert(stem, 1)
       suffix += 1
       name = "{stem}_{suffix}"

@@ -39,6 +39,11 @@ pub fn Effect.parse(text: Str, type_named: fn(Str) -> T?) -> Effect<T> fails Not
   // Every output is a named type, has the type of one of the inputs, or was marked.
   claim if succeeds { result.is_read_from(words_inside(text)) }
 
+  // Each placeholder is printed with the name that it was written with.
+  claim if succeeds {
+    spell_all(words_inside(text), result.input_count(), result.printed_items())
+  }
+
   words = words_inside(text)
   middle = words.find(separator) else fail :no_separator
   if words[middle + 1..].has(separator) { fail :second_separator }
@@ -62,6 +67,10 @@ fn parse_inputs<T: Owned>(words: [Str], type_named: fn(Str) -> T?) -> List<Item<
     result.size == words.size and every at, item in result { spells(words[at], item, false) }
   }
 
+  claim if succeeds {
+    every item in result { can_be_spelled(item) }
+  }
+
   var items = List<Item<T>>()
   for word in words {
     items.push(parse_item(word, type_named))
@@ -79,6 +88,10 @@ fn parse_outputs<T: Owned + Equal>(
   claim if succeeds {
     result.size == words.size
       and every at, item in result { spells(words[at], item, not inputs.has(item)) }
+  }
+
+  claim if succeeds {
+    every item in result { can_be_spelled(item) }
   }
 
   var input_names = Set<Str>()
@@ -107,7 +120,9 @@ fn parse_outputs<T: Owned + Equal>(
 }
 
 fn parse_item<T: Owned>(word: Str, type_named: fn(Str) -> T?) -> Item<T> {
-  claim if succeeds { spells(word, result, word.starts_with("'?")) }
+  claim if succeeds {
+    spells(word, result, word.starts_with("'?")) and can_be_spelled(result)
+  }
 
   if word == "'" or not word.starts_with("'") {
     return :known(type_named(word) else fail NotationError.unknown_type(word))

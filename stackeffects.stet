@@ -60,6 +60,10 @@ pub fn Effect.new(inputs: [Item<T>], outputs: [Item<T>]) -> Effect<T> {
   claim result.input_count() == inputs.size and result.output_count() == outputs.size
   claim result.greatest_depth() == max(inputs.size, outputs.size)
   claim stands_for(result.slots, inputs + outputs)
+  claim every at, item in inputs + outputs { is_named_as(result.slots, result.names, at, item) }
+  claim if every item in inputs + outputs { can_be_spelled(item) } {
+    result.printed_items() == inputs + outputs
+  }
 
   items = inputs + outputs
   slots = without_names(items)
