@@ -76,11 +76,18 @@ pub fn compose<T: Owned + Copy + Equal>(steps: [Step<T>]) -> Effect<T> fails Mis
       }
   }
 
+  // A placeholder is named by the first step to take its deepest input.
+  claim if succeeds {
+    result.is_named_by_sequence(steps) and result.only_names_inputs()
+  }
+
   var depths = Depths.of_step(0, 0), taken: List<Size> = [0]
   for at, step in steps {
     invariant depths.before == depth_needed(steps[..at])
       and depths.change() == total_change(steps[..at])
       and depths.rise() == greatest_rise(steps[..at])
+    invariant every done, count in taken { count == depth_needed(steps[..done]) }
+    invariant every i in 0..taken.size, j in 0..i { taken[j] <= taken[i] }
 
     depths = depths.then(step.effect.depths)
     taken.push(depths.before)
@@ -108,8 +115,10 @@ pub fn compose<T: Owned + Copy + Equal>(steps: [Step<T>]) -> Effect<T> fails Mis
 
   proof run_has_depths(steps)
   slots = types.finish()
-  names = inherited_names(slots[..depths.before], steps, taken)
-  Effect { slots, depths, names }
+  names = inherited_names(slots, steps, taken)
+  effect = Effect { slots, depths, names }
+  proof sequence_has_names(effect, steps, taken)
+  effect
 }
 
 // Returns an effect that holds whichever one of the branches is taken. Their depths are checked
@@ -174,6 +183,11 @@ pub fn merge<T: Owned + Copy + Equal>(branches: [Step<T>]) -> Effect<T>
     }
   }
 
+  // A placeholder is named by the first branch to take its deepest input.
+  claim if succeeds {
+    result.is_named_by_choice(branches) and result.only_names_inputs()
+  }
+
   first = branches.first() else fail NoBranches {}
   var depths = first.effect.depths, taken: List<Size> = [0]
   for index, branch in branches {
@@ -184,6 +198,9 @@ pub fn merge<T: Owned + Copy + Equal>(branches: [Step<T>]) -> Effect<T>
     }
 
     invariant any one in branches { one.effect.input_count() == depths.before }
+    invariant if index == 0 { depths == first.effect.depths } else { taken[index] == depths.before }
+    invariant every done, count in taken { count == most_inputs(branches[..done]) }
+    invariant every i in 0..taken.size, j in 0..i { taken[j] <= taken[i] }
 
     check_balance(branch, index, expected: depths.change())
     depths = depths.or_else(branch.effect.depths)
@@ -208,8 +225,11 @@ pub fn merge<T: Owned + Copy + Equal>(branches: [Step<T>]) -> Effect<T>
   }
 
   slots = types.finish()
-  names = inherited_names(slots[..depths.before], branches, taken)
-  Effect { slots, depths, names }
+  names = inherited_names(slots, branches, taken)
+  effect = Effect { slots, depths, names }
+  proof allows_itself(effect)
+  proof choice_has_names(effect, branches, taken)
+  effect
 }
 
 // Returns the effect of running a loop's body any number of times, including none. The body has to
@@ -243,6 +263,11 @@ pub fn repeat<T: Owned + Copy + Equal>(body: Step<T>) -> Effect<T> fails Mismatc
   claim if fails Unbalanced(problem) { problem.is_first_to_differ([body], 0) }
   claim if succeeds { result.depths == body.effect.depths }
 
+  // A placeholder has the body's name for its deepest input.
+  claim if succeeds {
+    every at in 0..result.input_count() { result.is_named_by(at, body.effect, 0) }
+  }
+
   proof repeating_is_exact(body)
   check_balance(body, 0, expected: 0)
   var types = Draft<T>.unchanged(body.effect.input_count())
@@ -256,7 +281,9 @@ pub fn repeat<T: Owned + Copy + Equal>(body: Step<T>) -> Effect<T> fails Mismatc
   slots = types.finish()
   var names = List<Text>()
   body.effect.pass_names(edit names, slots, 0, body.effect.input_count())
-  Effect { slots, depths: body.effect.depths, names }
+  effect = Effect { slots, depths: body.effect.depths, names }
+  proof allows_itself(effect)
+  effect
 }
 
 fn check_balance<T: Owned + Copy + Equal>(step: Step<T>, index: Size, expected: Int) {

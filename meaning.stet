@@ -85,6 +85,58 @@ spec fn name_at<T: Owned>(slots: [Slot<T>], names: [Text], first: Int) -> [u8] {
   if number < names.size { names[number].bytes } else { nth_name(number) }
 }
 
+// Whether a placeholder whose deepest input is at `at` has the name that a step has for that item,
+// if the step leaves so many items untouched underneath it.
+spec fn Effect.is_named_by(self, at: Int, step: Effect<T>, untouched: Int) -> Bool {
+  own = at - untouched
+  not is_new_at(@slots, at)
+    or (own < step.input_count()
+      and is_new_at(step.slots, own)
+      and name_at(@slots, @names, at) == name_at(step.slots, step.names, own))
+}
+
+spec fn is_new_at<T: Owned>(slots: [Slot<T>], at: Int) -> Bool {
+  0 <= at < slots.size and slots[at] is :like(first) and first == at
+}
+
+// Whether each placeholder that no input has is left with its letter.
+spec fn Effect.only_names_inputs(self) -> Bool {
+  @names.size == placeholders_before(@slots, @input_count())
+}
+
+// Whether each placeholder that an input has is named by the first step to take its deepest one.
+spec fn Effect.is_named_by_sequence(self, steps: [Step<T>]) -> Bool {
+  every index in 0..steps.size, at in 0..@input_count() {
+    if is_first_to_take(steps, index, at) {
+      @is_named_by(at, steps[index].effect, untouched_by(steps, index))
+    }
+  }
+}
+
+spec fn Effect.is_named_by_choice(self, branches: [Step<T>]) -> Bool {
+  count = @input_count()
+  every index in 0..branches.size, at in 0..count {
+    untouched = count - branches[index].effect.input_count()
+    if untouched <= at
+        and every earlier in branches[..index] { count - earlier.effect.input_count() > at } {
+      @is_named_by(at, branches[index].effect, untouched)
+    }
+  }
+}
+
+// How many items lie untouched under a step of a sequence that starts with just its inputs.
+spec fn untouched_by<T: Owned + Copy + Equal>(steps: [Step<T>], index: Int) -> Int {
+  require 0 <= index < steps.size
+
+  depth_needed(steps) + total_change(steps[..index]) - steps[index].effect.input_count()
+}
+
+spec fn is_first_to_take<T: Owned + Copy + Equal>(steps: [Step<T>], index: Int, at: Int) -> Bool {
+  0 <= index < steps.size
+    and untouched_by(steps, index) <= at
+    and every earlier in 0..index { untouched_by(steps, earlier) > at }
+}
+
 // Whether there's a name for a placeholder that the notation can spell, and no earlier one has.
 spec fn is_printable(names: [Text], number: Int) -> Bool {
   names.get(number) is some(name) and is_placeholder_name(name) and not names[..number].has(name)

@@ -45,34 +45,54 @@ fn written_names<T: Owned + Equal>(items: [Item<T>], slots: [Slot<T>]) -> List<T
 // Names the placeholders among a combined effect's inputs. `taken` has how many of those inputs had
 // been taken before each step, from the top down, and then how many there are in all.
 fn inherited_names<T: Owned + Copy + Equal>(
-  inputs: [Slot<T>],
+  slots: [Slot<T>],
   steps: [Step<T>],
   taken: [Size],
 ) -> List<Text> {
-  proved require taken.size == steps.size + 1 and every count in taken { count <= inputs.size }
+  proved require taken.size == steps.size + 1 and taken[0] == 0 and taken[steps.size] <= slots.size
+  proved require every i in 0..taken.size, j in 0..i { taken[j] <= taken[i] }
 
+  spec total = taken[steps.size]
+
+  claim result.size == placeholders_before(slots, total)
+  claim every index, step in steps {
+    step.effect.has_passed(result, slots, total - taken[index + 1], total - taken[index])
+  }
+
+  input_count = taken[steps.size]
   var names = List<Text>()
 
   // The deepest inputs are named first, and they were the last to be taken.
   for index, step in reverse steps {
-    step.effect.pass_names(
-      edit names,
-      inputs,
-      inputs.size - taken[index + 1],
-      inputs.size - taken[index],
-    )
+    invariant names.size == placeholders_before(slots, total - taken[index])
+    invariant every done in index..steps.size {
+      steps[done].effect.has_passed(names, slots, total - taken[done + 1], total - taken[done])
+    }
+
+    from = input_count - taken[index + 1]
+    step.effect.pass_names(edit names, slots, from, to: input_count - taken[index])
   }
 
   names
 }
 
-// Adds this step's names for the placeholders that first appear in `inputs[from..to]`. The step's
-// deepest input is the one at `from`.
-fn Effect.pass_names(self, edit names: List<Text>, inputs: [Slot<T>], from: Size, to: Size) {
+// Adds this step's names for the placeholders that first appear in `slots[from..to]`, which are
+// inputs of a combined effect. The step's deepest input is the one at `from`.
+fn Effect.pass_names(self, edit names: List<Text>, slots: [Slot<T>], from: Size, to: Size) {
+  proved require from <= to and names.size == placeholders_before(slots, from)
+
+  claim names.size == placeholders_before(slots, to)
+  claim every number, name in old names { names.get(number) == name }
+  claim @has_passed(names, slots, from, to)
+
   var number: Size = 0
   for at in from..to {
+    invariant names.size == placeholders_before(slots, at)
+    invariant number == placeholders_before(@slots, at - from)
+    invariant @has_passed(names, slots, from, at)
+
     // Combining only narrows types, so a placeholder that's new there is new in the step too.
-    if is_first_use(inputs, at) { names.push(name_or_letter(@names, number)) }
+    if is_first_use(slots, at) { names.push(name_or_letter(@names, number)) }
     if is_first_use(@slots, at - from) { number += 1 }
   }
 }
