@@ -200,7 +200,6 @@ pub fn merge<T: Owned + Copy + Equal>(branches: [Step<T>]) -> Effect<T>
     invariant any one in branches { one.effect.input_count() == depths.before }
     invariant if index == 0 { depths == first.effect.depths } else { taken[index] == depths.before }
     invariant every done, count in taken { count == most_inputs(branches[..done]) }
-    invariant every i in 0..taken.size, j in 0..i { taken[j] <= taken[i] }
 
     check_balance(branch, index, expected: depths.change())
     depths = depths.or_else(branch.effect.depths)

@@ -64,11 +64,6 @@ fn inherited_names<T: Owned + Copy + Equal>(
 
   // The deepest inputs are named first, and they were the last to be taken.
   for index, step in reverse steps {
-    invariant names.size == placeholders_before(slots, total - taken[index])
-    invariant every done in index..steps.size {
-      steps[done].effect.has_passed(names, slots, total - taken[done + 1], total - taken[done])
-    }
-
     from = input_count - taken[index + 1]
     step.effect.pass_names(edit names, slots, from, to: input_count - taken[index])
   }
@@ -87,9 +82,7 @@ fn Effect.pass_names(self, edit names: List<Text>, slots: [Slot<T>], from: Size,
 
   var number: Size = 0
   for at in from..to {
-    invariant names.size == placeholders_before(slots, at)
     invariant number == placeholders_before(@slots, at - from)
-    invariant @has_passed(names, slots, from, at)
 
     // Combining only narrows types, so a placeholder that's new there is new in the step too.
     if is_first_use(slots, at) { names.push(name_or_letter(@names, number)) }

@@ -81,7 +81,6 @@ proof fn grouping_keeps_runs<T: Owned + Copy + Equal>(
   claim every before: Row<T>, after: Row<T> {
     can_run(grouped, before, after) == can_run(steps, before, after)
   } by {
-    prove grouped[..from] == steps[..from] and grouped[from + 1..] == steps[to..]
     short_runs(grouped[from..from + 1])
     run_splits_in_three(steps, from, to, before, after)
     run_splits_in_three(grouped, from, from + 1, before, after)

@@ -32,8 +32,6 @@ proof fn deep_items_stay<T: Owned + Copy + Equal>(steps: [Step<T>]) {
     }
   }
 
-  run_has_depths(steps)
-  short_runs(steps)
   if steps.size > 0 {
     deep_items_stay(steps[..steps.size - 1])
     run_continues(steps, steps.size - 1)
@@ -117,7 +115,6 @@ proof fn sequence_has_names<T: Owned + Copy + Equal>(
       whole.is_named_by(at, steps[index].effect, untouched_by(steps, index))
     }
   } by {
-    allows_itself(whole)
     first_taker_has_name(whole, steps, index)
   }
 }
