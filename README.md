@@ -44,7 +44,9 @@ An output whose placeholder no input has, such as a null, fits whichever type is
 | `effect.input_count()`, `output_count()`, `depth_change()` | Count them. `input_count()` is the depth that the stack needs. |
 | `effect.greatest_depth()` | The most items that are ever on a stack that starts with just the inputs. |
 | `a == b` | Compares the items and the greatest depths, and ignores placeholder names. |
-| `"{effect}"` | Prints `( 'a 'a flag -- 'a )`, if your type can be printed. Its items read back if each type prints as one word that isn't `--` and doesn't start with `'`. |
+| `"{effect}"` | Prints `( 'item 'item flag -- 'item )`, with your names, if your type can be printed. Its items read back if each type prints as one word that isn't `--` and doesn't start with `'`. |
+
+An effect can't be the key of a Map or a Set, and nor can a `Step` or a `Line`. Use `(effect.inputs(), effect.outputs(), effect.greatest_depth())`, which is equal just when the effects are.
 
 ## Combining steps
 | Call | The effect of | Fails with |
@@ -121,6 +123,25 @@ Labels are checked first, then all depths, and then types. Each failure has a ty
 
 A check takes time in near proportion to the routine's size, however deep the stack is at its labels, and a million lines take under a second. `stack_before` costs about as much as that stack and the effect are long.
 
+## Names in a printed effect
+An effect that you wrote prints with your names for its placeholders. They change nothing else: `inputs()` and `outputs()` have letters, and `==` ignores names.
+
+In the result of `compose`, `merge` or `repeat`, a placeholder is named for the deepest input that has it, by the first step in your list to take that item. One that no input has keeps its letter. A routine's effect has letters, to go with the stacks that are reported for its lines. Any of these passes its names on when it's used as a step.
+
+Here `swap` is `'below 'top -- 'top 'below`, `dup` is `'item -- 'item 'item`, `drop` is `'junk --`, and `null` is `-- '?nothing`.
+
+| Effect | Prints |
+|-|-|
+| `swap` | `( 'below 'top -- 'top 'below )` |
+| `compose([drop, swap])` | `( 'below 'top 'junk -- 'top 'below )` |
+| `compose([dup, null])` | `( 'item -- 'item 'item '?b )` |
+| `repeat(swap)` | `( 'below 'below -- 'below 'below )` |
+| `compose([drop, drop])` | `( 'junk 'junk_2 -- )` |
+
+What's printed has to read back with the same items, so there are two exceptions.
+- If different placeholders would have one name, the leftmost that was given it keeps it, and the others add `_2`, `_3` and so on. That goes for a letter that one of your names has taken, too.
+- A name from `Effect.new` that the notation can't spell, such as `"two words"`, is printed as the placeholder's letter.
+
 ## What's proved
 - `compose` accepts just the steps that can run one after another, and its result allows exactly the stacks that they can take and leave.
 - With the inputs that it reports, the stack never runs out and never passes the greatest depth, even in the middle of a step that was made of several. Neither number is larger than it has to be.
@@ -136,6 +157,11 @@ A check takes time in near proportion to the routine's size, however deep the st
 - Those three calls always end, and no index is ever out of range. A depth is checked at run time, and panics if it passes 2^56.
 - In an effect that `Effect.parse` accepts, every output was written as a type, or has the type of an input that was written with the very same word, or was marked and shares its placeholder with no input.
 
+About the names that are chosen for printing:
+- An effect from `Effect.parse` has the names that you wrote. So does one from `Effect.new`, if they all pass the notation's test of a name.
+- However an effect was made, a placeholder has one name throughout it, and no two share a name.
+- In the result of `compose`, `merge` or `repeat`, a placeholder that an input has gets its name from the first step to take the deepest such input. That name is used unless it fails the notation's test, or a placeholder to its left has it too.
+
 About routines:
 - Whichever way an accepted routine goes, each line finds the stack that's reported for it. The report allows exactly the types with which every line that's reached can turn its stack into that of each place that it goes to, and there are always some.
 - `inputs()`, the effect and `stack_before` list exactly what the report allows. A placeholder has one name in all three, and no two share a name.
@@ -148,11 +174,11 @@ About routines:
 - `check_routine` always ends, and no index is ever out of range.
 
 ## Where the proofs stop
-- The code is generic, but each proof is checked with a plain variant or Int as the type of types. The one about `Effect.parse` is checked with the lookup function that the demo passes to it, and not with yours.
+- The code is generic, but each proof is checked with a plain variant or Int as the type of types. Those about `Effect.parse` are checked with the lookup function that the demo passes to it, and not with yours.
 - Your type's `==` has to be a true equality, and nothing checks that. A float's NaN doesn't equal itself, and an `equals` of your own might let `any` equal two types that differ. With either, how steps are grouped can decide whether they're accepted. Use a placeholder for any type.
 - Each step is taken at its word. Nothing checks that your operation does what its effect says.
 - "Allows" and "can run" are about some choice of types. An output such as the one in `( -- '?a )` counts as having whichever type is needed.
-- Apart from that one rule about `Effect.parse`, which starts from the text's words, they end at `Effect.new` and at the values that the calls return.
+- Apart from the two rules about `Effect.parse`, which start from the text's words, they end at `Effect.new` and at the values that the calls return.
 - `check_routine` panics if a line is taken before it's reached, or if ways disagree anywhere but at a label or the end. Only a bug of its own could cause either, and that they never happen is only tested.
 
 meaning.stet, ways.stet and slots.stet define the claims' terms, and laws.stet has the claims that compare several calls.
@@ -160,7 +186,7 @@ meaning.stet, ways.stet and slots.stet define the claims' terms, and laws.stet h
 ## What's only tested
 - The rest of reading the notation: splitting it into words, looking up types, that a good effect is accepted, and which failure a bad one gets. tests/marks.tests compares `Effect.parse` with a plain reader, on every short effect that seven words can make.
 - For routines: which failure in depths or types is met first, the fields of a `Mismatch` or a `TypeConflict`, which letters a line's own placeholders get, and other ways to spell a choice or a loop.
-- Printing, that what's printed reads back, and the wording of failures.
+- The rest of printing: which letter or suffix is used, that the search for a free suffix ends, putting the chosen names into the text, that what's printed reads back, and the wording of failures.
 - Speed. tests/cost.tests puts many small steps beside a deep one, and many labels on a deep stack. The scripts in test/ check the answers for programs of up to a million steps or lines. They'd notice if a step or a label cost as much as the stack is deep, but not a small slowdown.
 
-In case a claim says the wrong thing, the answers of `compose`, `merge` and `repeat` are also compared with a plain checker. It's given every pair of small steps, generated programs, and nested ones whose steps are the results of other calls. `check_routine` has a plain checker too, which is given every routine of up to five lines from a vocabulary of twelve, and generated long ones.
+In case a claim says the wrong thing, the answers of `compose`, `merge` and `repeat`, and how they print, are also compared with a plain checker. It's given every pair of small steps, generated programs, and nested ones whose steps are the results of other calls. `check_routine` has a plain checker too, which is given every routine of up to five lines from a vocabulary of twelve, and generated long ones.
