@@ -143,6 +143,8 @@ What's printed has to read back with the same items, so there are two exceptions
 - A name from `Effect.new` that the notation can't spell, such as `"two words"`, is printed as the placeholder's letter.
 
 ## What's proved
+An effect *allows* the stacks, before and after, that you get by choosing a type for each of its placeholders. Steps *can run* if some such choice makes them fit. So an output such as the one in `( -- '?a )` counts as having whichever type is needed.
+
 - `compose` accepts just the steps that can run one after another, and its result allows exactly the stacks that they can take and leave.
 - With the inputs that it reports, the stack never runs out and never passes the greatest depth, even in the middle of a step that was made of several. Neither number is larger than it has to be.
 - Composition is associative. Replacing any stretch of steps with its composition gives an equal effect, or both are refused.
@@ -157,36 +159,36 @@ What's printed has to read back with the same items, so there are two exceptions
 - Those three calls always end, and no index is ever out of range. A depth is checked at run time, and panics if it passes 2^56.
 - In an effect that `Effect.parse` accepts, every output was written as a type, or has the type of an input that was written with the very same word, or was marked and shares its placeholder with no input.
 
-About the names that are chosen for printing:
-- An effect from `Effect.parse` has the names that you wrote. So does one from `Effect.new`, if they all pass the notation's test of a name.
+About the names that are chosen for printing. It isn't proved that the printed text reads back, and REVIEWS.md has a case where it doesn't, with a name such as `'x'`.
+- An effect from `Effect.parse` has the names that you wrote. So does one from `Effect.new`, if the notation can spell them all.
 - However an effect was made, a placeholder has one name throughout it, and no two share a name.
-- In the result of `compose`, `merge` or `repeat`, a placeholder that an input has gets its name from the first step to take the deepest such input. That name is used unless it fails the notation's test, or a placeholder to its left has it too.
+- In the result of `compose`, `merge` or `repeat`, a placeholder that an input has gets its name from the first step to take the deepest such input. That name is used unless the notation can't spell it, or a placeholder to its left was given it too.
 
 About routines:
-- Whichever way an accepted routine goes, each line finds the stack that's reported for it. The report allows exactly the types with which every line that's reached can turn its stack into that of each place that it goes to, and there are always some.
-- `inputs()`, the effect and `stack_before` list exactly what the report allows. A placeholder has one name in all three, and no two share a name.
+- Whichever way an accepted routine goes, each line finds the stack that's reported for it. Some choice of types fits all of those ways at once, and the report allows exactly the choices that do.
+- The report's `inputs()`, its effect's `outputs()` and `stack_before` list exactly what the report allows. A placeholder has one name in all three, and no two share a name.
 - A line has a stack, and the routine has an effect, just if some way reaches that line or the end.
 - On every way, including those that abort or never end, the stack never runs out and never passes the greatest depth. Neither number is larger than it has to be, and the inputs are within your limit.
-- A routine with good labels is never refused if some stacks would suit it, from a start within your limit.
-- A routine that spells out a sequence, a choice or a loop has the effect from `compose`, `merge` or `repeat`, or both are refused. That's for any list of steps; for a branch to any number of labels, each followed by one step and a return; and for `top:, branch out, body, jump top, out:` with one step as its body.
+- A routine with good labels is never refused if you could give each line, and the end, one stack that works for every way there, from a start within your limit.
+- A routine that spells out a sequence, a choice or a loop has an effect that's `==` to the one from `compose`, `merge` or `repeat`, or both are refused. That's for any list of steps; for a branch to any number of labels, each followed by one step and a return; and for `top:, branch out, body, jump top, out:` with one step as its body.
 - A bad label is always refused first, with its name and the earliest such line, and in a branch, the first such name. Types are only blamed if all the depths are right.
 - An `Underflow` or a `DepthConflict` has numbers that real ways bring to the line or the junction that it names.
 - `check_routine` always ends, and no index is ever out of range.
 
 ## Where the proofs stop
-- The code is generic, but each proof is checked with a plain variant or Int as the type of types. Those about `Effect.parse` are checked with the lookup function that the demo passes to it, and not with yours.
+- The code is generic, but each proof is checked with a plain variant or Int in place of your type. Those about `Effect.parse` are checked with the lookup function that the demo passes to it, and not with yours.
 - Your type's `==` has to be a true equality, and nothing checks that. A float's NaN doesn't equal itself, and an `equals` of your own might let `any` equal two types that differ. With either, how steps are grouped can decide whether they're accepted. Use a placeholder for any type.
 - Each step is taken at its word. Nothing checks that your operation does what its effect says.
-- "Allows" and "can run" are about some choice of types. An output such as the one in `( -- '?a )` counts as having whichever type is needed.
-- Apart from the two rules about `Effect.parse`, which start from the text's words, they end at `Effect.new` and at the values that the calls return.
+- The proofs are about values, and not about text. Those about `Effect.parse` start once the text is split into words, and those about printing stop once the names are chosen. Equal effects may print differently.
 - `check_routine` panics if a line is taken before it's reached, or if ways disagree anywhere but at a label or the end. Only a bug of its own could cause either, and that they never happen is only tested.
 
 meaning.stet, ways.stet and slots.stet define the claims' terms, and laws.stet has the claims that compare several calls.
 
 ## What's only tested
-- The rest of reading the notation: splitting it into words, looking up types, that a good effect is accepted, and which failure a bad one gets. tests/marks.tests compares `Effect.parse` with a plain reader, on every short effect that seven words can make.
+- The rest of reading the notation: splitting it into words, looking up types, which names it can spell, that a good effect is accepted, and which failure a bad one gets. tests/marks.tests compares `Effect.parse` with a plain reader, on every short effect that seven words can make.
 - For routines: which failure in depths or types is met first, the fields of a `Mismatch` or a `TypeConflict`, which letters a line's own placeholders get, and other ways to spell a choice or a loop.
-- The rest of printing: which letter or suffix is used, that the search for a free suffix ends, putting the chosen names into the text, that what's printed reads back, and the wording of failures.
+- The rest of printing: which letter or suffix is used, that the search for a free suffix ends, putting the chosen names and the marks into the text, that what's printed reads back, and the wording of failures.
+- That a routine's effect prints with the letters of its stacks, and that grouping a composition's steps doesn't change its text.
 - Speed. tests/cost.tests puts many small steps beside a deep one, and many labels on a deep stack. The scripts in test/ check the answers for programs of up to a million steps or lines. They'd notice if a step or a label cost as much as the stack is deep, but not a small slowdown.
 
 In case a claim says the wrong thing, the answers of `compose`, `merge` and `repeat`, and how they print, are also compared with a plain checker. It's given every pair of small steps, generated programs, and nested ones whose steps are the results of other calls. `check_routine` has a plain checker too, which is given every routine of up to five lines from a vocabulary of twelve, and generated long ones.
