@@ -1,0 +1,65 @@
+#!/bin/sh
+# Releases programs from a separate project that adds the package, and runs what was released.
+# Such a release proves other things than the package's own does, so it can fail by itself.
+set -eu
+
+package=$(cd "$(dirname "$0")/.." && pwd)
+work=$(mktemp -d)
+trap 'rm -rf "$work"' EXIT
+status=0
+
+stet new "$work/app" tool empty > /dev/null
+cd "$work/app"
+stet add "$package" local/stackeffects > "$work/log" 2>&1 || { cat "$work/log"; exit 1; }
+
+# Releases src/main.stet. The arguments are what to call it, and then each line that it must print.
+expect_release() {
+  about=$1
+  shift
+  if ! { stet release && out/main > "$work/printed"; } > "$work/log" 2>&1; then
+    echo "FAILED: $about"
+    cat "$work/log"
+    status=1
+  elif ! printf '%s\n' "$@" | diff - "$work/printed"; then
+    echo "FAILED: $about printed the wrong lines"
+    status=1
+  fi
+}
+
+# Prints the first program under one of README.md's headings.
+readme_example() {
+  sed -n "/^#* $1\$/,/^\`\`\`\$/p" "$package/README.md" | sed '1,/^```stet$/d; $d'
+}
+
+readme_example "Checking a routine" > src/main.stet
+expect_release "README.md's routine" \
+  "( number -- number )" \
+  "[number, flag]" \
+  "dup (line 0) needs 1 item, but finds 0"
+
+# demo/main.tests checks what the demo prints inside the package.
+sed 's|^import stackeffects|import local/stackeffects|' "$package/demo/main.stet" > src/main.stet
+expect_release "the demo" "$(cd "$package" && stet run demo/main.stet)"
+
+# Writes a program that prints the greatest depth from a call. The arguments are the declaration of
+# its type Kind, the value that its step `push` leaves, and the call.
+write_depth_program() {
+  cat > src/main.stet <<END
+import local/stackeffects
+
+$1
+
+fn main() {
+  push = stackeffects.Effect<Kind>.new([], [:known($2)]).named("push")
+  Console.print("{stackeffects.$3.greatest_depth()}")
+}
+END
+}
+
+write_depth_program "type Kind = Int" 7 "check_routine<Kind>([:step(push)])"
+expect_release "a routine of one step, with integers" 1
+
+write_depth_program "type Kind = Text" '"a"' "check_routine<Kind>([:step(push)])"
+expect_release "a routine of one step, with text" 1
+
+exit $status
