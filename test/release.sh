@@ -62,4 +62,15 @@ expect_release "a routine of one step, with integers" 1
 write_depth_program "type Kind = Text" '"a"' "check_routine<Kind>([:step(push)])"
 expect_release "a routine of one step, with text" 1
 
+# The arguments are the declaration of a type Kind, and an expression for one that's made from n.
+expect_every_call() {
+  cp "$package/test/every_call.stet.in" src/main.stet
+  printf '\n%s\n\nfn nth(n: Int) -> Kind { %s }\n' "$1" "$2" >> src/main.stet
+  expect_release "every call, with $1" done
+}
+
+expect_every_call "type Kind = Int" "n"
+expect_every_call "type Kind = Text" '"t{n}"'
+expect_every_call "type Kind = number | flag" "if n == 1 { :number } else { :flag }"
+
 exit $status
