@@ -167,8 +167,6 @@ pub proof fn reported_stacks_are_exact<T: Owned + Copy + Equal>(report: Report<T
 }
 
 fn routine_outcome<T: Owned + Copy + Equal>(lines: [Line<T>]) -> Effect<T>? {
-  claim if is_well_formed(lines) { is_outcome_of(result, lines) }
-
   report = check_routine(lines) catch _ { return none }
   report.effect()
 }
@@ -184,6 +182,7 @@ pub proof fn sequences_agree<T: Owned + Copy + Equal>(lines: [Line<T>], steps: [
 
   sequence_has_ways(lines, steps, steps.size)
   sequence_has_runs(lines, steps)
+  outcome_is_exact(lines)
   if routine_outcome(lines) returns flat and outcome(steps) returns composed {
     if flat is some(first) and composed is some(second) {
       sequence_has_depths(lines, steps, first.input_count(), first.greatest_depth())
@@ -206,6 +205,7 @@ pub proof fn choices_agree<T: Owned + Copy + Equal>(
 
   choice_has_ways(lines, names, branches)
   choice_has_runs(lines, names, branches)
+  outcome_is_exact(lines)
   if routine_outcome(lines) returns flat and merge_outcome(branches) returns merged {
     if flat is some(first) and merged is some(second) {
       choice_has_depths(lines, names, branches, first, second)
@@ -224,6 +224,7 @@ pub proof fn loops_agree<T: Owned + Copy + Equal>(lines: [Line<T>], body: Step<T
 
   loop_has_ways(lines, body)
   loop_has_runs(lines, body)
+  outcome_is_exact(lines)
   if routine_outcome(lines) returns flat and repeat_outcome(body) returns repeated {
     if flat is some(first) {
       loop_has_depths(lines, body, first.input_count(), first.greatest_depth())

@@ -27,6 +27,14 @@ spec fn is_outcome_of<T: Owned + Copy + Equal>(found: Effect<T>?, lines: [Line<T
   }
 }
 
+proof fn outcome_is_exact<T: Owned + Copy + Equal>(lines: [Line<T>]) {
+  require is_well_formed(lines)
+
+  claim if routine_outcome(lines) returns flat { is_outcome_of(flat, lines) }
+
+  typings_are_balanced(lines)
+}
+
 proof fn outcomes_agree<T: Owned + Copy + Equal>(
   lines: [Line<T>],
   flat: Effect<T>?,
