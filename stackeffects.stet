@@ -5,8 +5,6 @@
 
 pub module
 
-must only panic explicitly
-
 part combining
 part laws
 part layout
