@@ -62,6 +62,26 @@ expect_release "a routine of one step, with integers" 1
 write_depth_program "type Kind = Text" '"a"' "check_routine<Kind>([:step(push)])"
 expect_release "a routine of one step, with text" 1
 
+# Each call has a program to itself, since a release only covers the code that's reached.
+expect_two_pushes() {
+  write_depth_program "$1" "$2" "compose([push, push])"
+  expect_release "composing, with $1" 2
+  write_depth_program "$1" "$2" "check_routine<Kind>([:step(push), :step(push)])"
+  expect_release "a routine, with $1" 2
+}
+
+equal_by_id='type Kind { id: Int, label: Text }
+
+Kind is Equal {
+  fn equals(self, other: Self) -> Bool { @id == other.id }
+}'
+
+expect_two_pushes "$equal_by_id" 'Kind { id: 1, label: "a" }'
+expect_two_pushes "type Kind = Set<Int>" "Set.of([1, 2])"
+expect_two_pushes "type Kind = F64" "1.5"
+expect_two_pushes "type Kind = number | quotation(stackeffects.Effect<Kind>)" \
+  ":quotation(stackeffects.Effect.new([], [:known(:number)]))"
+
 # The arguments are the declaration of a type Kind, and an expression for one that's made from n.
 expect_every_call() {
   cp "$package/test/every_call.stet.in" src/main.stet
