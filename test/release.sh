@@ -92,5 +92,23 @@ expect_every_call() {
 expect_every_call "type Kind = Int" "n"
 expect_every_call "type Kind = Text" '"t{n}"'
 expect_every_call "type Kind = number | flag" "if n == 1 { :number } else { :flag }"
+expect_every_call "type Kind = leaf(Int) | list(Kind)" ":list(:leaf(n))"
+expect_every_call "data Kind { id: Int, tags: List<Text> }" 'Kind { id: n, tags: ["a"] }'
+expect_every_call "type Kind = (Int, Bool)" "(n, true)"
+expect_every_call "type Kind = Item<Int>" ":known(n)"
+
+# Two values of each of these can be equal without being identical.
+expect_every_call "type Kind = F64" "F64(n) / 2.0"
+expect_every_call "type Kind = List<F32>" "[F32(n)]"
+expect_every_call "type Kind = Set<Int>" "Set.of([0, n])"
+expect_every_call "type Kind = Map<Text, Int>" 'Map.of_pairs([("field", n)])'
+expect_every_call "type Kind = Effect<Int>" "Effect.new([:known(n)], [])"
+expect_every_call "type Kind = number(Int) | quotation(Effect<Kind>)" \
+  ":quotation(Effect.new([], [:known(:number(n))]))"
+expect_every_call "$equal_by_id
+
+Kind is Shown {
+  fn text(self) -> Text { @label }
+}" 'Kind { id: n, label: "t{n}" }'
 
 exit $status
