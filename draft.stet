@@ -76,7 +76,7 @@ pub fn Draft.unrelated(depth_before: Size, depth_after: Size) -> Draft<T> {
 fn free_slots<T: Owned>(count: Size) -> List<Slot<T>> { List.filled_by(count, at => :like(at)) }
 
 // Takes one more step, whose slots are its inputs and then its outputs.
-pub fn Draft.run(edit self, slots: [Slot<T>], input_count: Size) fails Misfit<T> {
+internal fn Draft.run(edit self, slots: [Slot<T>], input_count: Size) fails Misfit<T> {
   require input_count <= slots.size and input_count <= @after.size
   proved require points_back(slots)
 
@@ -112,7 +112,7 @@ pub fn Draft.run(edit self, slots: [Slot<T>], input_count: Size) fails Misfit<T>
 }
 
 // Narrows the types until a branch, too, leads from the stack before to the stack after.
-pub fn Draft.agree_with(edit self, slots: [Slot<T>], input_count: Size) fails Misfit<T> {
+internal fn Draft.agree_with(edit self, slots: [Slot<T>], input_count: Size) fails Misfit<T> {
   require input_count <= slots.size and input_count <= @before.size
   require @before.size - input_count == @after.size - (slots.size - input_count)
   proved require points_back(slots)

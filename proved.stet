@@ -2,6 +2,10 @@
 //
 // The `must` line covers all that this file imports, and callers never load this file. In one that
 // they do load, it would have each caller's release prove the guards again, which it often can't.
+//
+// For the same reason, a function with a `proved require` is `internal` or private, and never
+// `pub`, even in a module that callers can't import. A caller's release proves each one that's on
+// a `pub` function, along with the claims that it rests on, for the caller's own type.
 
 must only panic explicitly
 

@@ -24,7 +24,7 @@ pub fn Solver.new() -> Solver<T> {
 }
 
 // Adds a cell for each slot. They're related to each other as the slots are, and to nothing else.
-pub fn Solver.add(edit self, slots: [Slot<T>]) -> List<Cell> {
+internal fn Solver.add(edit self, slots: [Slot<T>]) -> List<Cell> {
   proved require points_back(slots)
 
   claim @slots.size == old @slots.size + slots.size
@@ -46,7 +46,7 @@ pub fn Solver.add(edit self, slots: [Slot<T>]) -> List<Cell> {
 
 // Gives each pair of cells one type, starting from the first pair. If that fails, the earlier
 // pairs stay joined.
-pub fn Solver.unify(edit self, expected: [Cell], found: [Cell]) fails Clash<T> {
+internal fn Solver.unify(edit self, expected: [Cell], found: [Cell]) fails Clash<T> {
   require expected.size == found.size
   proved require every cell in expected { cell < @slots.size }
   proved require every cell in found { cell < @slots.size }
@@ -156,7 +156,7 @@ fn Solver.find_root(edit self, cell: Cell) -> Cell {
 
 // Returns all that's known about some cells. Each one that has no type yet is like the first of
 // them that has to share its type.
-pub fn Solver.describe(edit self, cells: [Cell]) -> List<Slot<T>> {
+internal fn Solver.describe(edit self, cells: [Cell]) -> List<Slot<T>> {
   proved require every cell in cells { cell < @slots.size }
 
   claim result.size == cells.size and is_canonical(result)
@@ -177,7 +177,7 @@ pub fn Solver.describe(edit self, cells: [Cell]) -> List<Slot<T>> {
 }
 
 // The same, for a solver that's been flattened, which it doesn't have to change or read all of.
-pub fn Solver.describe_flat(self, cells: [Cell]) -> List<Slot<T>> {
+internal fn Solver.describe_flat(self, cells: [Cell]) -> List<Slot<T>> {
   proved require is_flat(@slots)
   proved require every cell in cells { cell < @slots.size }
 

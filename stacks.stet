@@ -77,7 +77,7 @@ pub fn Stacks.add_free(edit self, depth: Size) -> Stack {
 }
 
 // Returns the stack that a step leaves. Its slots are its inputs and then its outputs.
-pub fn Stacks.run(edit self, stack: Stack, slots: [Slot<T>], input_count: Size) -> Stack
+internal fn Stacks.run(edit self, stack: Stack, slots: [Slot<T>], input_count: Size) -> Stack
     fails Clash<T> {
   require input_count <= slots.size
   proved require points_back(slots)
@@ -118,7 +118,7 @@ pub fn Stacks.run(edit self, stack: Stack, slots: [Slot<T>], input_count: Size) 
 }
 
 // Gives two stacks of one depth the same types, starting from the bottom.
-pub fn Stacks.join(edit self, expected: Stack, found: Stack) fails Clash<T> {
+internal fn Stacks.join(edit self, expected: Stack, found: Stack) fails Clash<T> {
   proved require @has(expected) and @has(found) and @depth_of(expected) == @depth_of(found)
 
   claim @extends(old self)
@@ -168,7 +168,7 @@ pub fn Stacks.finish(edit self) {
 }
 
 // Lists a stack's cells, from the bottom up.
-pub fn Stacks.cells_of(self, stack: Stack) -> List<Cell> {
+internal fn Stacks.cells_of(self, stack: Stack) -> List<Cell> {
   proved require @has(stack)
 
   claim result == @cells(stack) and every cell in result { cell < @solver.slots.size }
