@@ -37,6 +37,11 @@ expect_release "README.md's routine" \
   "[number, flag]" \
   "dup (line 0) needs 1 item, but finds 0"
 
+readme_example "A loop that takes a flag" > src/main.stet
+expect_release "README.md's loop" \
+  "( number flag -- number )" \
+  "test (step 1) needs flag at stack position 0, but finds number"
+
 # demo/main.tests checks what the demo prints inside the package.
 sed 's|^import stackeffects|import local/stackeffects|' "$package/demo/main.stet" > src/main.stet
 expect_release "the demo" "$(cd "$package" && stet run demo/main.stet)"
