@@ -42,6 +42,13 @@ expect_release "README.md's loop" \
   "( number flag -- number )" \
   "test (step 1) needs flag at stack position 0, but finds number"
 
+# Every example runs as shown: its comments are the lines that it prints.
+for number in $(seq "$(grep -c '^```stet$' "$package/README.md")"); do
+  awk -v wanted="$number" '/^```/ { inside = /stet/ && ++seen == wanted; next } inside' \
+    "$package/README.md" > src/main.stet
+  expect_release "README.md's example $number" "$(sed -n 's|.*// ||p' src/main.stet)"
+done
+
 # demo/main.tests checks what the demo prints inside the package.
 sed 's|^import stackeffects|import local/stackeffects|' "$package/demo/main.stet" > src/main.stet
 expect_release "the demo" "$(cd "$package" && stet run demo/main.stet)"

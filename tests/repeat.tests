@@ -1,5 +1,5 @@
-import ../stackeffects { Mismatch, Unbalanced, compose, merge, repeat }
-import ./helpers { Shape, effect_of, parsed, program }
+import ../stackeffects { Effect, Mismatch, Step, Unbalanced, compose, merge, repeat }
+import ./helpers { Kind, Shape, effect_of, parsed, program }
 
 fn repeated(body: Str) -> Text { "{repeat(parsed(body).named("body"))}" }
 
@@ -52,4 +52,23 @@ test "a loop is a choice between its body and doing nothing" (shape: Shape) {
   looped = some(repeat(body)) catch _ { none }
   chosen = some(merge([parsed("--").named("skip"), body])) catch _ { none }
   expect looped == chosen
+}
+
+// As README.md shows it.
+fn while_loop(condition: Step<Kind>, body: Step<Kind>) -> Effect<Kind> {
+  pass = compose([body, condition]).named("pass")
+  compose([condition, repeat(pass).named("loop")])
+}
+
+test "a loop that takes a flag accepts just the bodies that leave their inputs and a flag" {
+  rows = ["", "int", "flag", "int int", "int flag", "flag int", "flag flag", "int flag flag"]
+  taken = rows[each(0..rows.size)]
+  left = rows[each(0..rows.size)]
+  body = parsed("{taken} -- {left}").named("body")
+  looped = some(while_loop(parsed("flag --").named("test"), body)) catch _ { none }
+  if left == "{taken} flag".trim() {
+    expect looped == parsed("{taken} flag -- {taken}")
+  } else {
+    expect looped is none
+  }
 }
