@@ -55,12 +55,40 @@ An effect can't be the key of a Map or a Set, and nor can a `Step` or a `Line`. 
 | `merge(branches)` | any one of the branches | `Mismatch`, `Unbalanced`, `NoBranches` |
 | `repeat(body)` | the body any number of times, including none | `Mismatch`, `Unbalanced` |
 
-A branch or a loop doesn't take a condition by itself, so put a step such as `flag --` before it. A loop that runs at least once is its body, followed by `repeat` of that body. The routine `top:, body, branch top` also runs its body at least once, but it has the effect of `repeat(body)` alone, since both ways into `top` have to bring the same types. With a body of `( 'a -- number )`, that routine needs a `number`, where the body followed by `repeat` takes any type.
+Neither `merge` nor `repeat` takes a condition by itself. For a choice, put a step such as `flag --` before it. A loop needs one on every pass, as the next section shows. A loop that runs at least once is its body, followed by `repeat` of that body. The routine `top:, body, branch top` also runs its body at least once, but it has the effect of `repeat(body)` alone, since both ways into `top` have to bring the same types. With a body of `( 'a -- number )`, that routine needs a `number`, where the body followed by `repeat` takes any type.
 
 - A `Mismatch` has the `step`'s name, its `index` in the list, the stack `position` (0 is the top), and the `expected` and `found` types. Its `side` says whether that's among the step's `:inputs`, or in the stack that it leaves (`:outputs`).
 - `Unbalanced` has the `step`, its `index`, and the `expected` and `found` change in depth.
 
 Each call takes time in near proportion to the size of its steps and its result, however deep the stack gets, and `compose` checks a million in under a second. So give it a whole list, and not one more step at a time.
+
+## A loop that takes a flag
+The loop's test runs before the first pass, and again after each one. So put it before the loop, and also after the body in what you repeat. The body then has to make the next flag.
+
+```stet
+import local/stackeffects { Effect, Step, compose, repeat }
+
+type Kind = number | flag
+
+fn step(name: Str, notation: Str) -> Step<Kind> {
+  Effect<Kind>.parse(notation, Kind.from_name).named(name)
+}
+
+fn while_loop(condition: Step<Kind>, body: Step<Kind>) -> Effect<Kind> {
+  pass = compose([body, condition]).named("pass")
+  compose([condition, repeat(pass).named("loop")])
+}
+
+fn main() {
+  condition = step("test", "flag --")
+  body = step("body", "number -- number flag")
+  Console.print("{while_loop(condition, body)}")  // ( number flag -- number )
+
+  // test (step 1) needs flag at stack position 0, but finds number
+  forgetful = step("body", "number -- number")
+  _ = while_loop(condition, forgetful) catch e { Console.print("{e}") }
+}
+```
 
 ## Checking a routine
 `check_routine(lines)` takes bytecode as it is: a flat list of lines, which are numbered from 0. It starts at line 0.
