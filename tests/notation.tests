@@ -132,6 +132,20 @@ test "a type's parentheses needn't pair up, if the outer pair stands apart" {
     == Effect<Text>.new([:known("[0,1)")], [:known("(0,1]")])
 }
 
+test "a forgotten parenthesis isn't taken for a type" {
+  text = each(
+    "( a -- b",
+    "a -- b )",
+    "(a -- b",
+    "('a -- 'a",
+    "( a -- list(b)",
+    "(a,b) -- c)",
+    "a -- [0,1)",
+  )
+
+  expect parsed_freely(text) fails _
+}
+
 fn complaint_about(text: Str) -> Text {
   "{parsed(text)}" catch e { "{e}" }
 }
