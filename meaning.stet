@@ -166,6 +166,16 @@ spec fn spells<T: Owned>(word: Str, item: Item<T>, is_marked: Bool) -> Bool {
   }
 }
 
+// Whether the first word is just a ( and the last is just a ).
+spec fn is_set_apart(words: [Str]) -> Bool {
+  words.size >= 2 and words[0] == "(" and words[words.size - 1] == ")"
+}
+
+// Whether a word that can't be a placeholder has more of one parenthesis than of the other.
+spec fn is_stray(word: Str) -> Bool {
+  not word.starts_with("'") and word.count("(") != word.count(")")
+}
+
 spec fn can_be_spelled<T: Owned>(item: Item<T>) -> Bool {
   if item is :placeholder(name) { is_placeholder_name(name) } else { true }
 }

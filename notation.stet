@@ -44,6 +44,11 @@ pub fn Effect.parse(text: Str, type_named: fn(Str) -> T?) -> Effect<T> fails Not
     spell_all(words_inside(text), result.input_count(), result.printed_items())
   }
 
+  // A forgotten parenthesis never becomes a type, or a part of one.
+  claim if succeeds and not is_set_apart(unicode.words(text)) {
+    every word in words_inside(text) { not is_stray(word) }
+  }
+
   words = words_inside(text)
   middle = words.find(separator) else fail :no_separator
   if words[middle + 1..].has(separator) { fail :second_separator }
