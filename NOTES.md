@@ -30,6 +30,7 @@
 - A printed effect doesn't show its greatest depth, so one that's read back is only as deep as its inputs or its outputs.
 - In the notation, the parentheses are optional, and `--` needs white space between it and an item. Any of Unicode's white space will do, such as a no-break space.
 - A `(` at the very start and a `)` at the very end are the effect's own, unless the first and last words each have as many `(` as `)`, as in `(a,b) -- (b,a)`. With spaces inside them, they always are.
+- Once that pair is left out, a word with more of one parenthesis than of the other is refused before the lookup is asked, unless the text's first word is just `(` and its last is just `)`. Only the counts matter, so `)(` is looked up. A placeholder with a parenthesis is a bad placeholder.
 - Words are case-sensitive, and a `'` by itself is looked up as a type.
 - In the notation, a placeholder's name has letters and digits of any script, `_` and `-`, and may have more `'` at its ends, as in `'a'`. Any other is refused, such as `'a,` or `'a'b`. `Effect.new` takes any name.
 - In the notation, an output placeholder that no input has is marked with a `?` straight after its first `'`, each time that it appears, as in `( -- '?a '?a )`. It's refused without the mark, and the mark is refused on any other placeholder.

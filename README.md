@@ -35,6 +35,8 @@ An output whose placeholder no input has, such as a null, fits whichever type is
 
 `Effect.new` has no marks, and doesn't make this check. So take care over the names that you give it, since a misspelled output there fits any type.
 
+The notation's outer parentheses are optional. A type has to have as many `(` as `)`, so `( a -- b` is refused with `:unpaired_parenthesis("(")`, whatever your lookup would say. Write any other type inside a pair that stands apart, as in `( (0,1] -- [0,1) )`, where that isn't checked. Without it, `(0,1] -- [0,1)` can't be told from `(a -- b)`, and has the types `0,1]` and `[0,1`.
+
 | Call | What it does |
 |-|-|
 | `Effect.new(inputs, outputs)` | Makes an effect from lists of `:known(your_type)` and `:placeholder("name")`. |
@@ -185,7 +187,7 @@ An effect *allows* the stacks, before and after, that you get by choosing a type
 - That mismatch's position is the deepest one on its side that can't fit. Whenever the items under it fit, the two types there are its `expected` and `found`, in that order. Its side is `:outputs` only if the step can take its inputs.
 - An `Unbalanced` gives the first branch whose change in depth isn't that of branch 0, or a loop's body whose change isn't 0, with its name and both changes.
 - Those three calls always end, and no index is ever out of range. A depth is checked at run time, and panics if it passes 2^56.
-- In an effect that `Effect.parse` accepts, every output was written as a type, or has the type of an input that was written with the very same word, or was marked and shares its placeholder with no input.
+- In an effect that `Effect.parse` accepts, every output was written as a type, or has the type of an input that was written with the very same word, or was marked and shares its placeholder with no input. And each word that it reads as a type has as many `(` as `)`, unless the outer pair stands apart.
 
 About the names that are chosen for printing. It isn't proved that the printed text reads back, and REVIEWS.md has a case where it doesn't, with a name such as `'x'`.
 - An effect from `Effect.parse` has the names that you wrote. So does one from `Effect.new`, if the notation can spell them all.
@@ -213,7 +215,7 @@ About routines:
 meaning.stet, ways.stet and slots.stet define the claims' terms, and laws.stet has the claims that compare several calls.
 
 ## What's only tested
-- The rest of reading the notation: splitting it into words, looking up types, which names it can spell, that a good effect is accepted, and which failure a bad one gets. tests/marks.tests compares `Effect.parse` with a plain reader, on every short effect that seven words can make.
+- The rest of reading the notation: splitting it into words, finding the outer pair, looking up types, which names it can spell, that a good effect is accepted, and which failure a bad one gets. tests/marks.tests compares `Effect.parse` with a plain reader, on every short effect that seven words can make.
 - For routines: which failure in depths or types is met first, the fields of a `Mismatch` or a `TypeConflict`, which letters a line's own placeholders get, and other ways to spell a choice or a loop.
 - The rest of printing: which letter or suffix is used, that the search for a free suffix ends, putting the chosen names and the marks into the text, that what's printed reads back, and the wording of failures.
 - That a routine's effect prints with the letters of its stacks, and that grouping a composition's steps doesn't change its text.

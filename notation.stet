@@ -14,6 +14,7 @@ pub type NotationError =
   | bad_placeholder(Text)
   | misplaced_mark(Text)
   | missing_mark(Text)
+  | unpaired_parenthesis(Text)
 
 NotationError is Shown {
   fn text(self) -> Text {
@@ -27,6 +28,7 @@ NotationError is Shown {
         marked = marked_prefix + word.trim_prefix("'")
         "no input has the placeholder {word}, so if it's meant to fit any type, write {marked}"
       }
+      :unpaired_parenthesis(word) => "{word} has a parenthesis that isn't one of a pair"
     }
   }
 }
@@ -34,7 +36,8 @@ NotationError is Shown {
 // Reads an effect, with or without its parentheses. A word that starts with ' is a placeholder,
 // and `type_named` looks up the others, so that a misspelled type can't pass for a placeholder.
 // An output that no input has must be marked, as in '?a, so that a misspelled placeholder can't
-// pass for one that fits any type.
+// pass for one that fits any type. A type's parentheses must pair up, unless the effect's own stand
+// apart as words, so that a forgotten one can't pass for a type.
 pub fn Effect.parse(text: Str, type_named: fn(Str) -> T?) -> Effect<T> fails NotationError {
   // Every output is a named type, has the type of one of the inputs, or was marked.
   claim if succeeds { result.is_read_from(words_inside(text)) }
@@ -52,8 +55,9 @@ pub fn Effect.parse(text: Str, type_named: fn(Str) -> T?) -> Effect<T> fails Not
   words = words_inside(text)
   middle = words.find(separator) else fail :no_separator
   if words[middle + 1..].has(separator) { fail :second_separator }
-  inputs = parse_inputs(words[..middle], type_named)
-  outputs = parse_outputs(words[middle + 1..], inputs, type_named)
+  needs_pairs = unicode.words(text) is not ["(", .., ")"]
+  inputs = parse_inputs(words[..middle], needs_pairs, type_named)
+  outputs = parse_outputs(words[middle + 1..], inputs, needs_pairs, type_named)
   Effect.new(inputs, outputs)
 }
 
@@ -67,7 +71,11 @@ fn words_inside(text: Str) -> List<Str> {
 
 fn is_paired(word: Str) -> Bool { word.count("(") == word.count(")") }
 
-fn parse_inputs<T: Owned>(words: [Str], type_named: fn(Str) -> T?) -> List<Item<T>> {
+fn parse_inputs<T: Owned>(
+  words: [Str],
+  needs_pairs: Bool,
+  type_named: fn(Str) -> T?,
+) -> List<Item<T>> {
   claim if succeeds {
     result.size == words.size and every at, item in result { spells(words[at], item, false) }
   }
@@ -76,9 +84,13 @@ fn parse_inputs<T: Owned>(words: [Str], type_named: fn(Str) -> T?) -> List<Item<
     every item in result { can_be_spelled(item) }
   }
 
+  claim if succeeds and needs_pairs {
+    every word in words { not is_stray(word) }
+  }
+
   var items = List<Item<T>>()
   for word in words {
-    items.push(parse_item(word, type_named))
+    items.push(parse_item(word, needs_pairs, type_named))
     if word.starts_with(marked_prefix) { fail NotationError.misplaced_mark(word) }
   }
 
@@ -88,6 +100,7 @@ fn parse_inputs<T: Owned>(words: [Str], type_named: fn(Str) -> T?) -> List<Item<
 fn parse_outputs<T: Owned + Equal>(
   words: [Str],
   inputs: [Item<T>],
+  needs_pairs: Bool,
   type_named: fn(Str) -> T?,
 ) -> List<Item<T>> {
   claim if succeeds {
@@ -97,6 +110,10 @@ fn parse_outputs<T: Owned + Equal>(
 
   claim if succeeds {
     every item in result { can_be_spelled(item) }
+  }
+
+  claim if succeeds and needs_pairs {
+    every word in words { not is_stray(word) }
   }
 
   var input_names = Set<Str>()
@@ -110,7 +127,7 @@ fn parse_outputs<T: Owned + Equal>(
 
   var items = List<Item<T>>()
   for word in words {
-    item = parse_item(word, type_named)
+    item = parse_item(word, needs_pairs, type_named)
     if item is :placeholder(name) {
       is_marked = word.starts_with(marked_prefix)
       is_input = input_names.has(name)
@@ -124,12 +141,15 @@ fn parse_outputs<T: Owned + Equal>(
   items
 }
 
-fn parse_item<T: Owned>(word: Str, type_named: fn(Str) -> T?) -> Item<T> {
+fn parse_item<T: Owned>(word: Str, needs_pairs: Bool, type_named: fn(Str) -> T?) -> Item<T> {
   claim if succeeds {
     spells(word, result, word.starts_with("'?")) and can_be_spelled(result)
   }
 
+  claim if succeeds and needs_pairs { not is_stray(word) }
+
   if word == "'" or not word.starts_with("'") {
+    if needs_pairs and not is_paired(word) { fail NotationError.unpaired_parenthesis(word) }
     return :known(type_named(word) else fail NotationError.unknown_type(word))
   }
 

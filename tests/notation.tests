@@ -23,7 +23,7 @@ expect parsed("int -- int -- int") fails :second_separator
 expect parsed("itn -- int") fails :unknown_type("itn")
 expect parsed("'a -- a") fails :unknown_type("a")
 expect parsed("' -- ") fails :unknown_type("'")
-expect parsed("( int -- int") fails :unknown_type("(")
+expect parsed("( int -- int") fails :unpaired_parenthesis("(")
 
 test "a slip beside a placeholder isn't taken for part of its name" {
   text = each(
@@ -133,17 +133,49 @@ test "a type's parentheses needn't pair up, if the outer pair stands apart" {
 }
 
 test "a forgotten parenthesis isn't taken for a type" {
-  text = each(
-    "( a -- b",
-    "a -- b )",
-    "(a -- b",
-    "('a -- 'a",
-    "( a -- list(b)",
-    "(a,b) -- c)",
-    "a -- [0,1)",
+  (text, word) = each(
+    ("( a -- b", "("),
+    ("a -- b )", ")"),
+    ("(a -- b", "(a"),
+    ("('a -- 'a", "('a"),
+    ("( a -- list(b)", "list(b"),
+    ("(a,b) -- c)", "a,b)"),
+    ("a -- [0,1)", "[0,1)"),
   )
 
-  expect parsed_freely(text) fails _
+  expect parsed_freely(text) fails :unpaired_parenthesis(word)
+}
+
+fn of_types(inputs: [Text], outputs: [Text]) -> Effect<Text> {
+  Effect<Text>.new(inputs.map(word => :known(word)), outputs.map(word => :known(word)))
+}
+
+test "types are checked for pairs once the effect's own pair is left out" {
+  expect parsed_freely("((a,b) -- (b,a))") == of_types(["(a,b)"], ["(b,a)"])
+  expect parsed_freely("(a -- list(b))") == of_types(["a"], ["list(b)"])
+  expect parsed_freely("(0,1] -- [0,1)") == of_types(["0,1]"], ["[0,1"])
+}
+
+test "that check is only waived if both of the effect's own stand apart" {
+  expect parsed_freely("( (0,1] -- [0,1) )") == of_types(["(0,1]"], ["[0,1)"])
+  expect parsed_freely("( ( a -- b ) )") == of_types(["(", "a"], ["b", ")"])
+  expect parsed_freely("\n(\u{a0}(0,1] --\u{3000}) ") == of_types(["(0,1]"], [])
+  expect parsed_freely(each("( (0,1] -- a)", "(a (0,1] -- )")) fails :unpaired_parenthesis("(0,1]")
+}
+
+test "the -- is checked before any parenthesis, and then the first wrong word is blamed" {
+  expect parsed_freely("( int") fails :no_separator
+  expect parsed_freely("( -- --") fails :second_separator
+  expect parsed_freely("'a -- 'a)") fails :bad_placeholder("'a)")
+  expect parsed_freely("'a, -- b )") fails :bad_placeholder("'a,")
+  expect parsed_freely("a) 'a, -- (b") fails :unpaired_parenthesis("a)")
+  expect parsed("itn -- int )") fails :unknown_type("itn")
+}
+
+test "a printed effect reads back, whatever parentheses its types have" {
+  words = ["(", ")", ")(", "((", "(a", "a)", "(a)", "(--", "--)"]
+  effect = of_types([words[each(0..words.size)]], [words[each(0..words.size)]])
+  expect parsed_freely("{effect}") == effect
 }
 
 fn complaint_about(text: Str) -> Text {
@@ -156,3 +188,5 @@ expect complaint_about("a -- a") == "a isn't a type, and a placeholder is writte
 
 expect complaint_about("'a, --")
   == "'a, isn't a placeholder, whose name is letters, digits, _ and -"
+
+expect complaint_about("(int --") == "(int has a parenthesis that isn't one of a pair"
