@@ -157,3 +157,27 @@ test "a suffix goes before all of the ' that end a name" {
   expect merged("'x' -- 'x', 'x' 'y -- 'x' 'y") == "( 'x' 'x_2' -- 'x' 'x_2' )"
   expect composed("'' --, '' --") == "( '' '_2' -- )"
 }
+
+// Every text of up to so many characters, from one of each kind that names treat differently.
+fn short_names(size: Size) -> List<Text> {
+  if size == 0 { return [""] }
+  var names: List<Text> = [""]
+  for rest in short_names(size - 1) {
+    for c in "a'_2-? é".chars { names.push("{c}{rest}") }
+  }
+
+  names
+}
+
+test "whatever names clash, a combined effect reads back" {
+  for name in short_names(3) {
+    drop = listed([name], []).named("drop")
+    for other in short_names(1) + ["{name}_2", "_2{name}"] {
+      keep = listed([name, other], [name, other]).named("keep")
+      choice = merge([listed([name], [name]).named("top"), keep])
+      _ = printed(choice)
+      _ = printed(repeat(choice.named("body")))
+      _ = printed(compose([drop, drop, keep] + steps("null")))
+    }
+  }
+}
