@@ -39,7 +39,7 @@
 - An effect from `Effect.new` prints with the names that it was given. A name that the notation can't spell is printed as the placeholder's letter, which is its name in `inputs()` and `outputs()`.
 - In an effect from `compose`, `merge` or `repeat`, a placeholder is named for the deepest input that has it, by the first step in the list to take that item. One that no input has keeps its letter.
 - A routine's effect has letters, and those are its names when it's a step.
-- If several placeholders would be printed with one name, the leftmost that was given it keeps it. The others add `_2`, `_3` and so on from the left, skipping any name that the effect already has.
+- If several placeholders would be printed with one name, the leftmost that was given it keeps it. The others add `_2`, `_3` and so on from the left, skipping any name that the effect already has. The number goes before all of the `'` that end the name, even if that's the whole name, so a second `''` is `'_2'`.
 - A combined step passes on the names that it was given, and not the numbers or letters that stand in for them in print. So how steps are grouped doesn't change what's printed.
 - `Effect.parse` checks the `--` first. After that, its failure is about the first wrong word from the left.
 - A routine's labels are checked first, then all of its depths, and then its types. A line that can't be reached is only checked for its label names.

@@ -169,7 +169,7 @@ Here `swap` is `'below 'top -- 'top 'below`, `dup` is `'item -- 'item 'item`, `d
 | `compose([drop, drop])` | `( 'junk 'junk_2 -- )` |
 
 What's printed has to read back with the same items, so there are two exceptions.
-- If different placeholders would have one name, the leftmost that was given it keeps it, and the others add `_2`, `_3` and so on. That goes for a letter that one of your names has taken, too.
+- If different placeholders would have one name, the leftmost that was given it keeps it, and the others add `_2`, `_3` and so on. That goes for a letter that one of your names has taken, too. The number goes before any `'` that end the name, as in `( 'x' 'x_2' -- )`.
 - A name from `Effect.new` that the notation can't spell, such as `"two words"`, is printed as the placeholder's letter.
 
 ## What's proved
@@ -189,7 +189,7 @@ An effect *allows* the stacks, before and after, that you get by choosing a type
 - Those three calls always end, and no index is ever out of range. A depth is checked at run time, and panics if it passes 2^56.
 - In an effect that `Effect.parse` accepts, every output was written as a type, or has the type of an input that was written with the very same word, or was marked and shares its placeholder with no input. And each word that it reads as a type has as many `(` as `)`, unless the outer pair stands apart.
 
-About the names that are chosen for printing. It isn't proved that the printed text reads back, and REVIEWS.md has a case where it doesn't, with a name such as `'x'`.
+About the names that are chosen for printing. That the printed text reads back is only tested.
 - An effect from `Effect.parse` has the names that you wrote. So does one from `Effect.new`, if the notation can spell them all.
 - However an effect was made, a placeholder has one name throughout it, and no two share a name.
 - In the result of `compose`, `merge` or `repeat`, a placeholder that an input has gets its name from the first step to take the deepest such input. That name is used unless the notation can't spell it, or a placeholder to its left was given it too.

@@ -158,11 +158,17 @@ fn readable_names(given: [Text], count: Size) -> List<Text> {
 
       edit suffix = last_suffixes.get_or_insert(stem, 1)
       suffix += 1
-      name = "{stem}_{suffix}"
+      name = with_suffix(stem, suffix)
     }
 
     names.push(name)
   }
 
   names
+}
+
+// A ' may only be at a name's ends, so the suffix goes before any that end it, as in x_2'.
+fn with_suffix(name: Str, suffix: Int) -> Text {
+  start = name.trim_end_chars("'")
+  "{start}_{suffix}{name.trim_prefix(start)}"
 }

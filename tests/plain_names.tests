@@ -41,6 +41,13 @@ pub fn with_names_from(taken: Row, lettered: Row) -> Row {
   })
 }
 
+// The number goes before all of the ' that end the name. The word's first ' isn't part of that.
+fn numbered(word: Str, number: Int) -> Text {
+  var end = word.size
+  while end > 1 and word[end - 1] == '\'' { end -= 1 }
+  "{word[..end]}_{number}{word[end..]}"
+}
+
 // The inputs and outputs have their letters, and `named` is both of them with their names.
 pub fn plain_text(inputs: Row, outputs: Row, named: Row) -> Text {
   lettered = inputs + outputs
@@ -51,8 +58,8 @@ pub fn plain_text(inputs: Row, outputs: Row, named: Row) -> Text {
       words.push(words[earlier])
     } else if words.has(wanted[at]) {
       var suffix = 2
-      while (wanted + words).has("{wanted[at]}_{suffix}") { suffix += 1 }
-      words.push("{wanted[at]}_{suffix}")
+      while (wanted + words).has(numbered(wanted[at], suffix)) { suffix += 1 }
+      words.push(numbered(wanted[at], suffix))
     } else {
       words.push(wanted[at])
     }
