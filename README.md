@@ -31,6 +31,10 @@ fn main() {
 ## Describing a step
 A type is any value of yours that can be copied and compared, such as a variant or a Text. Two types match if they're equal. A placeholder stands for a whole type, and for the same one throughout its own effect. Items are listed from the bottom of the stack to the top.
 
+Your program can be released with any such type, including a set, a float, a record with its own `equals` or a variant that holds an effect. You don't have to trust the package or write any proofs.
+
+There's one limit. If your program has a `claim` of its own, about anything, its release proves many of the package's claims again for your type. That works for Int, Text and a plain variant. It can fail if two values can be equal without being identical, as with the four above. Then keep your types in a list with no two equal, and give the package each one's index, in an `Effect<Int>`.
+
 An output whose placeholder no input has, such as a null, fits whichever type is needed of it. In the notation, you mark it with a `?` each time that it appears, as in `( -- '?a )`, and it's printed that way too. The mark isn't part of the name. `Effect.parse` refuses a slip such as `'item -- 'itme` with `:missing_mark("'itme")`, and a mark on any other placeholder with `:misplaced_mark`.
 
 `Effect.new` has no marks, and doesn't make this check. So take care over the names that you give it, since a misspelled output there fits any type.
