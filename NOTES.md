@@ -1,8 +1,7 @@
 # Notes
 
 ## Open questions about the spec
-- What should be printed where the names asked for wouldn't read back? Composing `'junk --` twice would print `( 'junk 'junk -- )`, which says that both items have one type. A name can also be the letter of an output that no input has, and `Effect.new` takes names that the notation can't spell. Rule 8 outranks the names, so just those placeholders are printed differently, as in `( 'junk 'junk_2 -- )`. Any other spelling that keeps them apart would do.
-- Is it acceptable that an effect can't be the key of a Map or a Set any more? Only the printed text was meant to change. But an effect now holds names that `==` has to ignore, and Stet lets no such type be a key, nor a `Step` or a `Line` that holds one. README.md gives a key to use instead.
+- Is it acceptable that a caller with a `claim` of its own has fewer types to choose from? Its release proves many of the package's claims for its type, and their proofs take equal values to be identical. README.md gives that limit and a way round.
 
 ## Rules that must always hold
 1. Steps that are accepted really fit together, and the effect that I get describes just the stacks that they can take and leave. Steps that fit are never refused.
@@ -16,6 +15,8 @@
 9. Whichever way an accepted routine goes, each line finds the stack that's reported for it.
 10. A routine that only spells out a sequence, a choice or a loop has the effect that composing, merging or repeating gives, or both are refused.
 11. An effect that I wrote in the notation prints with my names.
+12. A separate program can be released with any of the package's calls, and any type that README.md allows, without my trusting the package or writing any proofs.
+13. Everything that README.md calls proved stays proved, including that no index is out of range.
 
 ## Other rules
 - If a step has several items that don't fit, the mismatch is about the deepest of its inputs, or if those fit, the deepest item that it leaves. A placeholder is expected to keep the type of the deepest item that it meets.
@@ -27,7 +28,6 @@
 - If two types are equal but can be told apart, such as 0.0 and -0.0, a result may have either one.
 - Composing no steps gives `( -- )`.
 - The greatest depth is part of an effect, and counts in `==`. So `dup drop` and `( 'a -- 'a )` aren't equal, though they can print alike.
-- A printed effect doesn't show its greatest depth, so one that's read back is only as deep as its inputs or its outputs.
 - In the notation, the parentheses are optional, and `--` needs white space between it and an item. Any of Unicode's white space will do, such as a no-break space.
 - A `(` at the very start and a `)` at the very end are the effect's own, unless the first and last words each have as many `(` as `)`, as in `(a,b) -- (b,a)`. With spaces inside them, they always are.
 - Once that pair is left out, a word with more of one parenthesis than of the other is refused before the lookup is asked, unless the text's first word is just `(` and its last is just `)`. Only the counts matter, so `)(` is looked up. A placeholder with a parenthesis is a bad placeholder.

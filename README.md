@@ -35,7 +35,7 @@ Your program can be released with any such type, including a set, a float, a rec
 
 There's one limit. If your program has a `claim` of its own, about anything, its release proves many of the package's claims again for your type. That works for Int, Text and a plain variant. It can fail if two values can be equal without being identical, as with the four above. Then keep your types in a list with no two equal, and give the package each one's index, in an `Effect<Int>`.
 
-An output whose placeholder no input has, such as a null, fits whichever type is needed of it. In the notation, you mark it with a `?` each time that it appears, as in `( -- '?a )`, and it's printed that way too. The mark isn't part of the name. `Effect.parse` refuses a slip such as `'item -- 'itme` with `:missing_mark("'itme")`, and a mark on any other placeholder with `:misplaced_mark`.
+An output whose placeholder no input has, such as a null, fits whichever type is needed of it. That's one type, whichever way a routine goes on from it, so one way can't use it as a number and another as a flag. In the notation, you mark it with a `?` each time that it appears, as in `( -- '?a )`, and it's printed that way too. The mark isn't part of the name. `Effect.parse` refuses a slip such as `'item -- 'itme` with `:missing_mark("'itme")`, and a mark on any other placeholder with `:misplaced_mark`.
 
 `Effect.new` has no marks, and doesn't make this check. So take care over the names that you give it, since a misspelled output there fits any type.
 
@@ -50,7 +50,9 @@ The notation's outer parentheses are optional. A type has to have as many `(` as
 | `effect.input_count()`, `output_count()`, `depth_change()` | Count them. `input_count()` is the depth that the stack needs. |
 | `effect.greatest_depth()` | The most items that are ever on a stack that starts with just the inputs. |
 | `a == b` | Compares the items and the greatest depths, and ignores placeholder names. |
-| `"{effect}"` | Prints `( 'item 'item flag -- 'item )`, with your names, if your type can be printed. Its items read back if each type prints as one word that isn't `--` and doesn't start with `'`. |
+| `"{effect}"` | Prints `( 'item 'item flag -- 'item )`, with your names, if your type can be printed. Its items read back if each type prints as one word that isn't `--` and doesn't start with `'`. Its greatest depth doesn't. |
+
+**A printed effect doesn't keep its greatest depth.** One that's read back is only as deep as its inputs or its outputs, so `square` above reaches 2, but reads back as reaching 1. If you size a stack from saved text, save `greatest_depth()` too.
 
 An effect can't be the key of a Map or a Set, and nor can a `Step` or a `Line`. Use `(effect.inputs(), effect.outputs(), effect.greatest_depth())`, which is equal just when the effects are.
 
@@ -210,7 +212,7 @@ About routines:
 - `check_routine` always ends, and no index is ever out of range.
 
 ## Where the proofs stop
-- The code is generic, but each proof is checked with a plain variant or Int in place of your type. Those about `Effect.parse` are checked with the lookup function that the demo passes to it, and not with yours.
+- The code is generic, but each proof is checked with a plain variant or Int in place of your type. That no index is out of range is proved with Int, in proved.stet, and your build still tests any index that it can't show is safe. The proofs about `Effect.parse` are checked with this project's lookup functions, and not with yours.
 - Your type's `==` has to be a true equality, and nothing checks that. A float's NaN doesn't equal itself, and an `equals` of your own might let `any` equal two types that differ. With either, how steps are grouped can decide whether they're accepted. Use a placeholder for any type.
 - Each step is taken at its word. Nothing checks that your operation does what its effect says.
 - The proofs are about values, and not about text. Those about `Effect.parse` start once the text is split into words, and those about printing stop once the names are chosen. Equal effects may print differently.
@@ -223,6 +225,7 @@ meaning.stet, ways.stet and slots.stet define the claims' terms, and laws.stet h
 - For routines: which failure in depths or types is met first, the fields of a `Mismatch` or a `TypeConflict`, which letters a line's own placeholders get, and other ways to spell a choice or a loop.
 - The rest of printing: which letter or suffix is used, that the search for a free suffix ends, putting the chosen names and the marks into the text, that what's printed reads back, and the wording of failures.
 - That a routine's effect prints with the letters of its stacks, and that grouping a composition's steps doesn't change its text.
+- That a separate program can be released. test/release.sh releases and runs this page's examples, the demo, and a program that makes every call, with each of 14 types. slow/release_with_claims.sh, which you run by hand, does that for a caller that has a claim.
 - Speed. tests/cost.tests puts many small steps beside a deep one, and many labels on a deep stack. The scripts in test/ check the answers for programs of up to a million steps or lines. They'd notice if a step or a label cost as much as the stack is deep, but not a small slowdown.
 
 In case a claim says the wrong thing, the answers of `compose`, `merge` and `repeat`, and how they print, are also compared with a plain checker. It's given every pair of small steps, generated programs, and nested ones whose steps are the results of other calls. `check_routine` has a plain checker too, which is given every routine of up to five lines from a vocabulary of twelve, and generated long ones.
