@@ -1,8 +1,7 @@
 // Reads routines such as "top:, swap, branch top", where commas set the lines apart.
 
 import ../stackeffects { Effect, Line, Report, check_routine }
-
-pub type Kind = number | flag
+import ./helpers { Kind }
 
 const dictionary: Map<Text, Text> = Map.of_pairs([
   ("one", "-- number"),

@@ -4,21 +4,21 @@ import ./helpers { Kind, Shape, effect_of, parsed, program, steps_of }
 fn composed(words: Str) -> Text { "{compose(program(words))}" }
 
 expect composed("") == "( -- )"
-expect composed("dup add") == "( int -- int )"
-expect composed("add add") == "( int int int -- int )"
-expect composed("one hello swap") == "( -- text int )"
+expect composed("dup add") == "( number -- number )"
+expect composed("add add") == "( number number number -- number )"
+expect composed("one hello swap") == "( -- text number )"
 expect composed("swap swap") == "( 'a 'b -- 'a 'b )"
 expect composed("rot rot") == "( 'a 'b 'c -- 'c 'a 'b )"
 expect composed("over over equal") == "( 'a 'a -- 'a 'a flag )"
 
 // A type that a late step needs reaches back to the inputs, and on to their other copies.
-expect composed("over length") == "( text 'b -- text 'b int )"
+expect composed("over length") == "( text 'b -- text 'b number )"
 
 // Each use of a step has placeholders of its own.
-expect composed("one dup hello dup") == "( -- int int text text )"
+expect composed("one dup hello dup") == "( -- number number text text )"
 
 // An output that no input determines takes the type that's needed of it, but only one.
-expect composed("null dup length") == "( -- text int )"
+expect composed("null dup length") == "( -- text number )"
 expect composed("null dup pad") fails Mismatch { step: "pad", position: 0, .. }
 
 test "the greatest depth counts inputs that only a later step takes" {
@@ -37,12 +37,12 @@ test "a mismatch names the step, the position and the two types" {
     index: 3,
     side: :inputs,
     position: 1,
-    expected: :int,
+    expected: :number,
     found: :text,
   }
 
   message = composed("one length") catch e { "{e}" }
-  expect message == "length (step 1) needs text at stack position 0, but finds int"
+  expect message == "length (step 1) needs text at stack position 0, but finds number"
 }
 
 test "a placeholder is expected to keep the type that it met first" {
@@ -51,7 +51,7 @@ test "a placeholder is expected to keep the type that it met first" {
     index: 2,
     side: :inputs,
     position: 0,
-    expected: :int,
+    expected: :number,
     found: :text,
   }
 }

@@ -6,12 +6,12 @@ import ./helpers { Kind, parsed }
 
 const count = 100_000
 
-fn ints(size: Int) -> List<Item<Kind>> { List.filled(size, :known(:int)) }
+fn numbers(size: Int) -> List<Item<Kind>> { List.filled(size, :known(:number)) }
 
 test "small steps stay cheap, wherever a deep one is among them" {
-  small = parsed(each("--", "'a --", "-- int", "'a 'b -- 'b 'a"))
+  small = parsed(each("--", "'a --", "-- number", "'a 'b -- 'b 'a"))
   change = small.depth_change()
-  deep = Effect.new(ints(count), ints(count + change))
+  deep = Effect.new(numbers(count), numbers(count + change))
   var steps = List.filled(count, small.named("small"))
   steps.insert(each(0, count / 2, count), deep.named("deep"))
 
@@ -30,27 +30,27 @@ test "printing stays cheap when many placeholders want one name, and its suffixe
 fn step(notation: Str) -> Line<Kind> { :step(parsed(notation).named(notation)) }
 
 test "labels stay cheap on a deep stack" {
-  push = step("-- int")
-  add = step("int int -- int")
+  push = step("-- number")
+  add = step("number number -- number")
   var lines = List.filled(count, push)
   for at in 0..count { lines.extend([:branch(["{at}"]), push, add, :label("{at}")]) }
 
   report = check_routine(lines + List.filled(count, step("'a --")))
   expect report.effect()?.outputs() == [] and report.greatest_depth() == count + 1
-  expect report.stack_before(3 * count) == ints(count)
+  expect report.stack_before(3 * count) == numbers(count)
 }
 
 test "deep stacks that were built apart stay cheap, however often they meet" {
   names = List.filled_by(count, at => "{at}")
   var lines: List<Line<Kind>> = [:branch(["other"])]
   lines += List.filled(count, step("-- '?a")) + [:branch(names), :abort, :label("other")]
-  lines += List.filled(count, step("-- int")) + [:branch(names), :abort]
+  lines += List.filled(count, step("-- number")) + [:branch(names), :abort]
   for name in names { lines.extend([:label(name), :return]) }
 
-  expect check_routine(lines).effect()?.outputs() == ints(count)
+  expect check_routine(lines).effect()?.outputs() == numbers(count)
 }
 
 test "asking about a line doesn't cost as much as the routine" {
-  report = check_routine(List.filled(count, step("int -- int")))
-  for line in 0..count { expect report.stack_before(line) == ints(1) }
+  report = check_routine(List.filled(count, step("number -- number")))
+  for line in 0..count { expect report.stack_before(line) == numbers(1) }
 }

@@ -20,8 +20,8 @@ fn renamed(word: Word) -> Item<Kind> {
   match word {
     :a => :placeholder("b")
     :b => :placeholder("")
-    :c => :placeholder("int")
-    :int | :text => item_of(word)
+    :c => :placeholder("number")
+    :number | :text => item_of(word)
   }
 }
 
@@ -34,7 +34,7 @@ test "effects that differ in anything else aren't equal" {
     Shape { inputs: [], outputs: [] },
     Shape { inputs: [:a], outputs: [:a] },
     Shape { inputs: [:a], outputs: [:b] },
-    Shape { inputs: [:a], outputs: [:int] },
+    Shape { inputs: [:a], outputs: [:number] },
     Shape { inputs: [:a], outputs: [:text] },
     Shape { inputs: [:a, :a], outputs: [] },
     Shape { inputs: [], outputs: [:a, :a] },

@@ -2,7 +2,8 @@
 
 import random
 import ../stackeffects { Effect, Item, Line, Step, compose }
-import ./assembler { Kind, lines_of }
+import ./assembler { lines_of }
+import ./helpers { Kind }
 import ./plain_routines { Verdict, check_both }
 
 test "every short routine gets the plain checker's answer" {

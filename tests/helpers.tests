@@ -1,15 +1,15 @@
 import ../stackeffects { Effect, Item, Step }
 
-pub type Kind = int | text | flag
+pub type Kind = number | flag | text
 
 // Generated effects draw on only a few names, so that they often use one twice.
-pub type Word = int | text | a | b | c
+pub type Word = number | text | a | b | c
 
 pub data Shape { inputs: List<Word>, outputs: List<Word> }
 
 pub fn item_of(word: Word) -> Item<Kind> {
   match word {
-    :int => :known(:int)
+    :number => :known(:number)
     :text => :known(:text)
     :a | :b | :c => :placeholder(word.name)
   }
@@ -32,12 +32,12 @@ const dictionary: Map<Text, Text> = Map.of_pairs([
   ("over", "'a 'b -- 'a 'b 'a"),
   ("rot", "'a 'b 'c -- 'b 'c 'a"),
   ("equal", "'a 'a -- flag"),
-  ("add", "int int -- int"),
-  ("negate", "int -- int"),
-  ("length", "text -- int"),
+  ("add", "number number -- number"),
+  ("negate", "number -- number"),
+  ("length", "text -- number"),
   ("show", "'a -- text"),
-  ("pad", "text int -- text"),
-  ("one", "-- int"),
+  ("pad", "text number -- text"),
+  ("one", "-- number"),
   ("hello", "-- text"),
   ("null", "-- '?a"),
 ])

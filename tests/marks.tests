@@ -1,9 +1,7 @@
 // The ? that marks an output whose placeholder no input has.
 
 import ../stackeffects { Effect, Item, NotationError, Step, compose, merge, repeat }
-import ./helpers { Shape, effect_of, parsed, steps_of }
-
-type Kind = number | flag
+import ./helpers { Kind, Shape, effect_of, parsed, steps_of }
 
 fn effect(text: Str) -> Effect<Kind> { Effect.parse(text, Kind.from_name) }
 

@@ -5,21 +5,21 @@ fn merged(first: Str, second: Str) -> Text {
   "{merge([parsed(first).named("then"), parsed(second).named("else")])}"
 }
 
-expect merged("int -- int", "int -- int") == "( int -- int )"
-expect merged("'a text -- 'a", "int 'b -- int") == "( int text -- int )"
-expect merged("-- '?a", "-- int") == "( -- int )"
+expect merged("number -- number", "number -- number") == "( number -- number )"
+expect merged("'a text -- 'a", "number 'b -- number") == "( number text -- number )"
+expect merged("-- '?a", "-- number") == "( -- number )"
 
 // The result could be either item, so they need the same type.
 expect merged("'a 'b -- 'a", "'a 'b -- 'b") == "( 'a 'a -- 'a )"
 
 // A branch that reaches less far leaves the deeper items as they were.
-expect merged("--", "int -- int") == "( int -- int )"
-expect merged("'a --", "int int -- int") == "( int int -- int )"
+expect merged("--", "number -- number") == "( number -- number )"
+expect merged("'a --", "number number -- number") == "( number number -- number )"
 expect merged("--", "'a -- text") == "( text -- text )"
 expect merged("--", "'a 'b -- 'b 'a") == "( 'a 'a -- 'a 'a )"
 
 test "branches that change the depth by different amounts are refused" {
-  expect merged("'a --", "-- int") fails Unbalanced {
+  expect merged("'a --", "-- number") fails Unbalanced {
     step: "else",
     index: 1,
     expected: -1,
@@ -35,43 +35,43 @@ test "a wrong depth is reported before an earlier wrong type" {
 }
 
 test "branches can't take different types" {
-  expect merged("int 'a --", "text 'a --") fails Mismatch {
+  expect merged("number 'a --", "text 'a --") fails Mismatch {
     step: "else",
     index: 1,
     side: :inputs,
     position: 1,
     expected: :text,
-    found: :int,
+    found: :number,
   }
 }
 
 test "branches can't leave different types" {
-  expect merged("-- int flag", "-- text flag") fails Mismatch {
+  expect merged("-- number flag", "-- text flag") fails Mismatch {
     step: "else",
     index: 1,
     side: :outputs,
     position: 1,
-    expected: :int,
+    expected: :number,
     found: :text,
   }
 
-  message = merged("-- int", "-- text") catch e { "{e}" }
-  expect message == "else (step 1) has to leave int at stack position 0, but leaves text"
+  message = merged("-- number", "-- text") catch e { "{e}" }
+  expect message == "else (step 1) has to leave number at stack position 0, but leaves text"
 }
 
 test "a branch can be refused for an item that it doesn't touch" {
-  expect merged("int flag -- text flag", "flag -- flag") fails Mismatch {
+  expect merged("number flag -- text flag", "flag -- flag") fails Mismatch {
     step: "else",
     index: 1,
     side: :outputs,
     position: 1,
     expected: :text,
-    found: :int,
+    found: :number,
   }
 }
 
 test "a branch's inputs are checked before a deeper item that it leaves" {
-  expect merged("int int -- text int", "text -- int") fails Mismatch {
+  expect merged("number number -- text number", "text -- number") fails Mismatch {
     side: :inputs,
     position: 0,
     ..,

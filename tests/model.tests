@@ -208,7 +208,7 @@ test "any steps get the plain checker's answer" (shapes: List<Shape>) { expect_a
 
 test "every pair of small steps gets the plain checker's answer" {
   set_time_limit(120s)
-  words: List<Word> = [:int, :text, :a, :b]
+  words: List<Word> = [:number, :text, :a, :b]
   var rows: List<List<Word>> = [[]]
   for first in words {
     rows.push([first])

@@ -2,7 +2,7 @@
 
 import random
 import ../stackeffects { Effect, Item, Line, Step, check_routine, compose, merge, repeat }
-import ./assembler { Kind }
+import ./helpers { Kind }
 
 fn effect(text: Str) -> Effect<Kind> { Effect.parse(text, Kind.from_name) }
 

@@ -15,8 +15,11 @@ fn call_both(call: Call, parts: [Twin]) -> Twin? {
   }
 }
 
-fn ints(taken: Int, left: Int) -> Twin {
-  twin_of(Shape { inputs: List.filled(taken, Word.int), outputs: List.filled(left, Word.int) })
+fn numbers(taken: Int, left: Int) -> Twin {
+  twin_of(Shape {
+    inputs: List.filled(taken, Word.number),
+    outputs: List.filled(left, Word.number),
+  })
 }
 
 test "every pair of steps that need room in between gets the plain checker's depths" {
@@ -24,7 +27,8 @@ test "every pair of steps that need room in between gets the plain checker's dep
   for taken in 0..=3 {
     for left in 0..=3 {
       for greatest in max(taken, left)..=5 {
-        step = compose_both([ints(taken, greatest), ints(greatest, left)]) else panic("ints fit")
+        step = compose_both([numbers(taken, greatest), numbers(greatest, left)])
+          else panic("numbers fit")
         expect step.real.greatest_depth() == greatest
         steps.push(step)
       }
@@ -64,7 +68,7 @@ fn pick_parts(edit rng: random.Rng, call: Call, programs: [Program]) -> List<Pro
 // Starts from a few single steps, and lets each result be a part of the later calls.
 fn build_programs(seed: u64) -> List<Trial> {
   var rng = random.new(seed), trials = List<Trial>()
-  var programs: List<Program> = [Program { twin: ints(0, 0), made_by: none }]
+  var programs: List<Program> = [Program { twin: numbers(0, 0), made_by: none }]
   for _ in 0..8 {
     inputs = sparse_row(edit rng, rng.below(4))
     outputs = sparse_row(edit rng, rng.below(4))

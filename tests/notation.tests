@@ -3,34 +3,35 @@ import ../stackeffects { Effect, Item }
 import ./helpers { Kind, Shape, effect_of, parsed }
 
 test "an effect is read with or without parentheses, however it's spaced" {
-  text = each("'x int -- 'x", "( 'x int -- 'x )", "('x int -- 'x)", " ( 'x\tint\n--  'x )\n")
-  expect parsed(text) == Effect<Kind>.new([:placeholder("x"), :known(:int)], [:placeholder("x")])
+  text =
+    each("'x number -- 'x", "( 'x number -- 'x )", "('x number -- 'x)", " ( 'x\tnumber\n--  'x )\n")
+  expect parsed(text) == Effect<Kind>.new([:placeholder("x"), :known(:number)], [:placeholder("x")])
 }
 
 test "any kind of white space keeps items apart" {
   space = each("\u{a0}", "\u{b}", "\u{85}", "\u{2009}", "\u{2028}", "\u{3000}")
-  text = each("'x int -- 'x", " ( 'x int -- 'x ) ")
-  expect parsed(text.replace("'x int", "'x{space}int")) == parsed(text)
+  text = each("'x number -- 'x", " ( 'x number -- 'x ) ")
+  expect parsed(text.replace("'x number", "'x{space}number")) == parsed(text)
   expect parsed(text.replace(" ", space)) == parsed(text)
 }
 
 expect parsed("--") == Effect<Kind>.new([], [])
-expect parsed("'int -- int") == Effect<Kind>.new([:placeholder("a")], [:known(:int)])
+expect parsed("'number -- number") == Effect<Kind>.new([:placeholder("a")], [:known(:number)])
 
 expect parsed("") fails :no_separator
-expect parsed("int--int") fails :no_separator
-expect parsed("int -- int -- int") fails :second_separator
-expect parsed("itn -- int") fails :unknown_type("itn")
+expect parsed("number--number") fails :no_separator
+expect parsed("number -- number -- number") fails :second_separator
+expect parsed("nubmer -- number") fails :unknown_type("nubmer")
 expect parsed("'a -- a") fails :unknown_type("a")
 expect parsed("' -- ") fails :unknown_type("'")
-expect parsed("( int -- int") fails :unpaired_parenthesis("(")
+expect parsed("( number -- number") fails :unpaired_parenthesis("(")
 
 test "a slip beside a placeholder isn't taken for part of its name" {
   text = each(
     "'a -- 'a)",
     "( 'a -- 'a))",
     "'a, 'b -- 'b, 'a",
-    "'a,int -- 'a",
+    "'a,number -- 'a",
     "'a'b -- 'b'a",
     "'a -- 'a\u{200b}",
   )
@@ -52,12 +53,12 @@ test "a printed effect reads back the same" (shape: Shape) {
 fn parsed_freely(text: Str) -> Effect<Text> { Effect.parse(text, word => some(Text(word))) }
 
 const odd_words: List<(Text, Item<Text>)> = [
-  ("int", :known("int")),
-  ("Int", :known("Int")),
+  ("number", :known("number")),
+  ("Number", :known("Number")),
   ("a'", :known("a'")),
   ("'", :known("'")),
   ("---", :known("---")),
-  ("(int,int)", :known("(int,int)")),
+  ("(number,number)", :known("(number,number)")),
   ("größe", :known("größe")),
   ("'a", :placeholder("a")),
   ("'A", :placeholder("A")),
@@ -164,12 +165,12 @@ test "that check is only waived if both of the effect's own stand apart" {
 }
 
 test "the -- is checked before any parenthesis, and then the first wrong word is blamed" {
-  expect parsed_freely("( int") fails :no_separator
+  expect parsed_freely("( number") fails :no_separator
   expect parsed_freely("( -- --") fails :second_separator
   expect parsed_freely("'a -- 'a)") fails :bad_placeholder("'a)")
   expect parsed_freely("'a, -- b )") fails :bad_placeholder("'a,")
   expect parsed_freely("a) 'a, -- (b") fails :unpaired_parenthesis("a)")
-  expect parsed("itn -- int )") fails :unknown_type("itn")
+  expect parsed("nubmer -- number )") fails :unknown_type("nubmer")
 }
 
 test "a printed effect reads back, whatever parentheses its types have" {
@@ -182,11 +183,11 @@ fn complaint_about(text: Str) -> Text {
   "{parsed(text)}" catch e { "{e}" }
 }
 
-expect complaint_about("int") == "an effect needs -- between its inputs and its outputs"
+expect complaint_about("number") == "an effect needs -- between its inputs and its outputs"
 expect complaint_about("-- --") == "an effect can only have one --"
 expect complaint_about("a -- a") == "a isn't a type, and a placeholder is written as in 'a"
 
 expect complaint_about("'a, --")
   == "'a, isn't a placeholder, whose name is letters, digits, _ and -"
 
-expect complaint_about("(int --") == "(int has a parenthesis that isn't one of a pair"
+expect complaint_about("(number --") == "(number has a parenthesis that isn't one of a pair"

@@ -5,7 +5,7 @@ import ../stackeffects {
   DepthConflict, DuplicateLabel, Item, Junction, Line, Mismatch, TypeConflict, UndefinedLabel,
   Underflow, check_routine,
 }
-import ./assembler { Kind }
+import ./helpers { Kind }
 
 type Row = List<Item<Kind>>
 

@@ -4,35 +4,35 @@ import ./helpers { Kind, Shape, effect_of, parsed, program }
 fn repeated(body: Str) -> Text { "{repeat(parsed(body).named("body"))}" }
 
 expect repeated("--") == "( -- )"
-expect repeated("'a int -- 'a int") == "( 'a int -- 'a int )"
+expect repeated("'a number -- 'a number") == "( 'a number -- 'a number )"
 
 // After an unknown number of passes, any of the items could be in any of the places.
 expect repeated("'a 'b 'c -- 'b 'c 'a") == "( 'a 'a 'a -- 'a 'a 'a )"
 
-// It takes three passes for the int to reach the bottom.
-expect repeated("'a 'b 'c -- 'b 'c int") == "( int int int -- int int int )"
+// It takes three passes for the number to reach the bottom.
+expect repeated("'a 'b 'c -- 'b 'c number") == "( number number number -- number number number )"
 
 test "a body can't change the depth" {
-  expect repeated("-- int") fails Unbalanced { step: "body", index: 0, expected: 0, found: 1 }
+  expect repeated("-- number") fails Unbalanced { step: "body", index: 0, expected: 0, found: 1 }
   expect repeated("'a 'b --") fails Unbalanced { step: "body", index: 0, expected: 0, found: -2 }
 }
 
 test "a body can't leave a type that its next pass would refuse" {
-  expect repeated("text 'a -- int 'a") fails Mismatch {
+  expect repeated("text 'a -- number 'a") fails Mismatch {
     step: "body",
     index: 0,
     side: :outputs,
     position: 1,
     expected: :text,
-    found: :int,
+    found: :number,
   }
 }
 
 test "a body that would only go wrong on its third pass is refused" {
-  expect repeated("text 'a -- 'a int") fails Mismatch {
+  expect repeated("text 'a -- 'a number") fails Mismatch {
     position: 0,
     expected: :text,
-    found: :int,
+    found: :number,
     ..,
   }
 }
@@ -61,7 +61,10 @@ fn while_loop(condition: Step<Kind>, body: Step<Kind>) -> Effect<Kind> {
 }
 
 test "a loop that takes a flag accepts just the bodies that leave their inputs and a flag" {
-  rows = ["", "int", "flag", "int int", "int flag", "flag int", "flag flag", "int flag flag"]
+  rows = [
+    "", "number", "flag", "number number", "number flag", "flag number", "flag flag",
+    "number flag flag",
+  ]
   taken = rows[each(0..rows.size)]
   left = rows[each(0..rows.size)]
   body = parsed("{taken} -- {left}").named("body")

@@ -2,8 +2,9 @@
 
 import random
 import ../stackeffects { Effect, Item, Line, Step, check_routine, compose, merge, repeat }
-import ./assembler { Kind, lines_of }
+import ./assembler { lines_of }
 import ./generated_routines { random_routine, random_step }
+import ./helpers { Kind }
 import ./plain_routines { check_both, ways_on }
 
 // Expects that the steps of a way can turn the inputs into a stack, whichever types fill them in.

@@ -1,7 +1,8 @@
 // A routine's types, and the effect that it has.
 
 import ../stackeffects { Effect, Mismatch, TypeConflict, check_routine, compose }
-import ./assembler { Kind, checked, complaint }
+import ./assembler { checked, complaint }
+import ./helpers { Kind }
 
 fn effect_of(text: Str, max_inputs: Size? = none) -> Effect<Kind> {
   checked(text, max_inputs).effect() else panic("the end can be reached")
