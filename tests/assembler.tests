@@ -1,19 +1,7 @@
 // Reads routines such as "top:, swap, branch top", where commas set the lines apart.
 
-import ../stackeffects { Effect, Line, Report, check_routine }
-import ./helpers { Kind }
-
-const dictionary: Map<Text, Text> = Map.of_pairs([
-  ("one", "-- number"),
-  ("yes", "-- flag"),
-  ("null", "-- '?a"),
-  ("dup", "'a -- 'a 'a"),
-  ("drop", "'a --"),
-  ("swap", "'a 'b -- 'b 'a"),
-  ("add", "number number -- number"),
-  ("less", "number number -- flag"),
-  ("test", "flag --"),
-])
+import ../stackeffects { Line, Report, check_routine }
+import ./helpers { Kind, step_of }
 
 pub fn line_of(text: Str) -> Line<Kind> {
   if text.strip_suffix(":") is some(name) { return :label(name) }
@@ -22,7 +10,7 @@ pub fn line_of(text: Str) -> Line<Kind> {
     ["branch", ..] => :branch(text.words().list()[1..].map(name => Text(name)))
     ["return"] => :return
     ["abort"] => :abort
-    else => :step(Effect<Kind>.parse(dictionary[text], Kind.from_name).named(text))
+    else => :step(step_of(text))
   }
 }
 

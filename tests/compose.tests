@@ -1,38 +1,36 @@
 import ../stackeffects { Effect, Mismatch, Step, compose }
-import ./helpers { Kind, Shape, effect_of, parsed, program, steps_of }
-
-fn composed(words: Str) -> Text { "{compose(program(words))}" }
+import ./helpers { Kind, Shape, composed, effect_of, parsed, program, steps_of }
 
 expect composed("") == "( -- )"
-expect composed("dup add") == "( number -- number )"
-expect composed("add add") == "( number number number -- number )"
-expect composed("one hello swap") == "( -- text number )"
-expect composed("swap swap") == "( 'a 'b -- 'a 'b )"
-expect composed("rot rot") == "( 'a 'b 'c -- 'c 'a 'b )"
-expect composed("over over equal") == "( 'a 'a -- 'a 'a flag )"
+expect composed("dup, add") == "( number -- number )"
+expect composed("add, add") == "( number number number -- number )"
+expect composed("one, hello, swap") == "( -- text number )"
+expect composed("swap, swap") == "( 'below 'top -- 'below 'top )"
+expect composed("rot, rot") == "( 'a 'b 'c -- 'c 'a 'b )"
+expect composed("over, over, equal") == "( 'a 'a -- 'a 'a flag )"
 
 // A type that a late step needs reaches back to the inputs, and on to their other copies.
-expect composed("over length") == "( text 'b -- text 'b number )"
+expect composed("over, length") == "( text 'b -- text 'b number )"
 
 // Each use of a step has placeholders of its own.
-expect composed("one dup hello dup") == "( -- number number text text )"
+expect composed("one, dup, hello, dup") == "( -- number number text text )"
 
 // An output that no input determines takes the type that's needed of it, but only one.
-expect composed("null dup length") == "( -- text number )"
-expect composed("null dup pad") fails Mismatch { step: "pad", position: 0, .. }
+expect composed("null, dup, length") == "( -- text number )"
+expect composed("null, dup, pad") fails Mismatch { step: "pad", position: 0, .. }
 
 test "the greatest depth counts inputs that only a later step takes" {
-  effect = compose(program("one one one add add drop add"))
+  effect = compose(program("one, one, one, add, add, drop, add"))
   expect effect.input_count() == 2 and effect.output_count() == 1 and effect.greatest_depth() == 5
 }
 
 test "effects that reach different depths aren't equal" {
-  effect = compose(program("dup drop"))
-  expect "{effect}" == "( 'a -- 'a )" and effect != parsed("'a -- 'a")
+  effect = compose(program("dup, drop"))
+  expect "{effect}" == "( 'item -- 'item )" and effect != parsed("'a -- 'a")
 }
 
 test "a mismatch names the step, the position and the two types" {
-  expect composed("one hello one add drop") fails Mismatch {
+  expect composed("one, hello, one, add, drop") fails Mismatch {
     step: "add",
     index: 3,
     side: :inputs,
@@ -41,12 +39,12 @@ test "a mismatch names the step, the position and the two types" {
     found: :text,
   }
 
-  message = composed("one length") catch e { "{e}" }
+  message = composed("one, length") catch e { "{e}" }
   expect message == "length (step 1) needs text at stack position 0, but finds number"
 }
 
 test "a placeholder is expected to keep the type that it met first" {
-  expect composed("one hello equal") fails Mismatch {
+  expect composed("one, hello, equal") fails Mismatch {
     step: "equal",
     index: 2,
     side: :inputs,
@@ -57,7 +55,7 @@ test "a placeholder is expected to keep the type that it met first" {
 }
 
 test "of several mismatches, the deepest in the first step is reported" {
-  expect composed("hello hello add length") fails Mismatch { index: 2, position: 1, .. }
+  expect composed("hello, hello, add, length") fails Mismatch { index: 2, position: 1, .. }
 }
 
 test "one step composes to itself" (shape: Shape) {

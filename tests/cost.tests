@@ -2,6 +2,7 @@
 // if a small step cost as much as a large one beside it.
 
 import ../stackeffects { Effect, Item, Line, Step, check_routine, compose, merge }
+import ./assembler { line_of }
 import ./helpers { Kind, parsed }
 
 const count = 100_000
@@ -27,15 +28,13 @@ test "printing stays cheap when many placeholders want one name, and its suffixe
   expect text.ends_with(" 'x_{2 * count - 2} -- )")
 }
 
-fn step(notation: Str) -> Line<Kind> { :step(parsed(notation).named(notation)) }
-
 test "labels stay cheap on a deep stack" {
-  push = step("-- number")
-  add = step("number number -- number")
+  push = line_of("-- number")
+  add = line_of("number number -- number")
   var lines = List.filled(count, push)
   for at in 0..count { lines.extend([:branch(["{at}"]), push, add, :label("{at}")]) }
 
-  report = check_routine(lines + List.filled(count, step("'a --")))
+  report = check_routine(lines + List.filled(count, line_of("'a --")))
   expect report.effect()?.outputs() == [] and report.greatest_depth() == count + 1
   expect report.stack_before(3 * count) == numbers(count)
 }
@@ -43,14 +42,14 @@ test "labels stay cheap on a deep stack" {
 test "deep stacks that were built apart stay cheap, however often they meet" {
   names = List.filled_by(count, at => "{at}")
   var lines: List<Line<Kind>> = [:branch(["other"])]
-  lines += List.filled(count, step("-- '?a")) + [:branch(names), :abort, :label("other")]
-  lines += List.filled(count, step("-- number")) + [:branch(names), :abort]
+  lines += List.filled(count, line_of("-- '?a")) + [:branch(names), :abort, :label("other")]
+  lines += List.filled(count, line_of("-- number")) + [:branch(names), :abort]
   for name in names { lines.extend([:label(name), :return]) }
 
   expect check_routine(lines).effect()?.outputs() == numbers(count)
 }
 
 test "asking about a line doesn't cost as much as the routine" {
-  report = check_routine(List.filled(count, step("number -- number")))
+  report = check_routine(List.filled(count, line_of("number -- number")))
   for line in 0..count { expect report.stack_before(line) == numbers(1) }
 }

@@ -1,4 +1,6 @@
-import ../stackeffects { Effect, Item, Step }
+// The one type of types, dictionary of steps and way to read effects that the tests share.
+
+import ../stackeffects { Effect, Item, Step, compose }
 
 pub type Kind = number | flag | text
 
@@ -19,32 +21,50 @@ pub fn effect_of(shape: Shape) -> Effect<Kind> {
   Effect.new(shape.inputs.map(item_of), shape.outputs.map(item_of))
 }
 
-pub fn parsed(text: Str) -> Effect<Kind> { Effect.parse(text, Kind.from_name) }
-
 pub fn steps_of(shapes: [Shape]) -> List<Step<Kind>> {
   List.filled_by(shapes.size, index => effect_of(shapes[index]).named("step {index}"))
 }
 
+pub fn parsed(text: Str) -> Effect<Kind> { Effect.parse(text, Kind.from_name) }
+
+pub fn complaint_about(text: Str) -> Text {
+  "{parsed(text)}" catch e { "{e}" }
+}
+
+// Also expects the text to read back.
+pub fn printed(effect: Effect<Kind>) -> Text {
+  read_back = parsed("{effect}")
+  expect read_back.inputs() == effect.inputs() and read_back.outputs() == effect.outputs()
+  "{effect}"
+}
+
 const dictionary: Map<Text, Text> = Map.of_pairs([
-  ("dup", "'a -- 'a 'a"),
-  ("drop", "'a --"),
-  ("swap", "'a 'b -- 'b 'a"),
+  ("skip", "--"),
+  ("dup", "'item -- 'item 'item"),
+  ("drop", "'junk --"),
+  ("swap", "'below 'top -- 'top 'below"),
+  ("nip", "'old 'new -- 'new"),
   ("over", "'a 'b -- 'a 'b 'a"),
   ("rot", "'a 'b 'c -- 'b 'c 'a"),
   ("equal", "'a 'a -- flag"),
+  ("less", "number number -- flag"),
+  ("test", "flag --"),
   ("add", "number number -- number"),
   ("negate", "number -- number"),
   ("length", "text -- number"),
-  ("show", "'a -- text"),
   ("pad", "text number -- text"),
   ("one", "-- number"),
+  ("yes", "-- flag"),
   ("hello", "-- text"),
-  ("null", "-- '?a"),
+  ("null", "-- '?nothing"),
 ])
 
-// Looks up each word of a program such as "dup add".
-pub fn program(words: Str) -> List<Step<Kind>> {
-  var steps = List<Step<Kind>>()
-  for word in words.words() { steps.push(parsed(dictionary[word]).named(word)) }
-  steps
+// The text is a word of the dictionary, or else is in the notation.
+pub fn step_of(text: Str) -> Step<Kind> { parsed(dictionary.get(text) else text).named(text) }
+
+// Reads steps such as "dup, number -- flag", where commas set them apart.
+pub fn program(text: Str) -> List<Step<Kind>> {
+  if text.is_empty() { [] } else { text.split(',').map(step => step_of(step.trim())) }
 }
+
+pub fn composed(text: Str) -> Text { printed(compose(program(text))) }

@@ -1,21 +1,13 @@
 // The ? that marks an output whose placeholder no input has.
 
-import ../stackeffects { Effect, Item, NotationError, Step, compose, merge, repeat }
-import ./helpers { Kind, Shape, effect_of, parsed, steps_of }
-
-fn effect(text: Str) -> Effect<Kind> { Effect.parse(text, Kind.from_name) }
-
-fn steps(texts: [Str]) -> List<Step<Kind>> { texts.map(text => effect(text).named(text)) }
-
-fn complaint_about(text: Str) -> Text {
-  "{effect(text)}" catch e { "{e}" }
-}
+import ../stackeffects { Effect, Item, NotationError, compose, merge, repeat }
+import ./helpers { Kind, Shape, complaint_about, effect_of, parsed, program, step_of, steps_of }
 
 test "an output that no input has is refused without the mark" {
-  expect effect("'item -- 'itme") fails :missing_mark("'itme")
-  expect effect("'a 'b -- 'b 'A") fails :missing_mark("'A")
-  expect effect("-- '?a 'a") fails :missing_mark("'a")
-  expect effect("number -- 'number") fails :missing_mark("'number")
+  expect parsed("'item -- 'itme") fails :missing_mark("'itme")
+  expect parsed("'a 'b -- 'b 'A") fails :missing_mark("'A")
+  expect parsed("-- '?a 'a") fails :missing_mark("'a")
+  expect parsed("number -- 'number") fails :missing_mark("'number")
 }
 
 expect complaint_about("'item -- 'itme")
@@ -25,54 +17,54 @@ test "the spelling that the failure suggests is accepted" {
   word = each("'a", "''a", "'a'", "''", "'--", "'größe")
   suggested = complaint_about("-- {word}").cut_last(' ').1 else ""
   expect suggested == "'?{word[1..]}"
-  expect "{effect("-- {suggested}")}" == "( -- {suggested} )"
+  expect "{parsed("-- {suggested}")}" == "( -- {suggested} )"
 }
 
 test "the -- is checked first, and then the words from the left" {
-  expect effect("'a -- 'b nubmer") fails :missing_mark("'b")
-  expect effect("'a -- nubmer 'b") fails :unknown_type("nubmer")
-  expect effect("-- 'b --") fails :second_separator
-  expect effect("'?a nubmer --") fails :misplaced_mark("'?a")
-  expect effect("'?a") fails :no_separator
+  expect parsed("'a -- 'b nubmer") fails :missing_mark("'b")
+  expect parsed("'a -- nubmer 'b") fails :unknown_type("nubmer")
+  expect parsed("-- 'b --") fails :second_separator
+  expect parsed("'?a nubmer --") fails :misplaced_mark("'?a")
+  expect parsed("'?a") fails :no_separator
 }
 
 test "a marked output fits whichever type is needed" {
-  expect effect("-- '?null") == Effect<Kind>.new([], [:placeholder("null")])
+  expect parsed("-- '?null") == Effect<Kind>.new([], [:placeholder("null")])
 
-  used = compose(steps(["-- '?null", each("number --", "flag --")]))
+  used = compose([step_of("-- '?null"), step_of(each("number --", "flag --"))])
   expect "{used}" == "( -- )" and used.greatest_depth() == 1
 }
 
 test "a marked output has only one type" {
-  copied = steps(["-- '?n", "'a -- 'a 'a"])
-  message = "{compose(copied + [effect("number flag --").named("use")])}" catch e { "{e}" }
+  copied = program("-- '?n, 'a -- 'a 'a")
+  message = "{compose(copied + [parsed("number flag --").named("use")])}" catch e { "{e}" }
   expect message == "use (step 2) needs flag at stack position 0, but finds number"
 }
 
 test "the mark isn't part of a name" {
-  expect effect("'x -- '?n 'x '?m '?n").outputs()
+  expect parsed("'x -- '?n 'x '?m '?n").outputs()
     == [:placeholder("b"), :placeholder("a"), :placeholder("c"), :placeholder("b")]
 }
 
 test "a mark is refused on an input, and on an output that an input has" {
-  expect effect(each("'?a -- '?a", "'?a --", "'a -- '?a")) fails :misplaced_mark("'?a")
+  expect parsed(each("'?a -- '?a", "'?a --", "'a -- '?a")) fails :misplaced_mark("'?a")
 }
 
 expect complaint_about("'?a --") == "'?a can't have a ?, which marks an output that no input has"
 
 test "a mark comes once, straight after the first ', and before a good name" {
   word = each("'?", "'??a", "'a?", "'?a,", "''?a", "'?a'b")
-  expect effect(each("-- {word}", "{word} --", "'a -- {word}")) fails :bad_placeholder(word)
+  expect parsed(each("-- {word}", "{word} --", "'a -- {word}")) fails :bad_placeholder(word)
 }
 
-expect effect("-- ?a") fails :unknown_type("?a")
+expect parsed("-- ?a") fails :unknown_type("?a")
 
-expect "{effect("-- '?null")}" == "( -- '?null )"
+expect "{parsed("-- '?null")}" == "( -- '?null )"
 
 test "the mark is printed each time, on just the outputs that no input has" {
-  original = effect("'x -- '?n 'x '?m '?n")
+  original = parsed("'x -- '?n 'x '?m '?n")
   expect "{original}" == "( 'x -- '?n 'x '?m '?n )"
-  expect effect("{original}") == original
+  expect parsed("{original}") == original
 }
 
 test "Effect.new takes any names, and none of them is a mark" {
@@ -80,20 +72,20 @@ test "Effect.new takes any names, and none of them is a mark" {
   expect "{made}" == "( 'a_2 -- '?a 'a_2 )"
 }
 
-test "an item printed by itself has no mark" { expect "{effect("-- '?n").outputs()[0]}" == "'a" }
+test "an item printed by itself has no mark" { expect "{parsed("-- '?n").outputs()[0]}" == "'a" }
 
 test "a result has marks for its own inputs, and not for those of its steps" {
-  expect "{compose(steps(["-- '?n", "'a -- 'a 'a"]))}" == "( -- '?a '?a )"
-  expect "{merge(steps(["'a -- '?b", "--"]))}" == "( 'a -- 'a )"
-  expect "{merge(steps(["-- '?a", "-- number"]))}" == "( -- number )"
-  expect "{merge(steps(["-- '?a '?b", "-- '?c '?c"]))}" == "( -- '?a '?a )"
-  expect "{repeat(effect("'a -- '?b").named("body"))}" == "( 'a -- 'a )"
+  expect "{compose(program("-- '?n, 'a -- 'a 'a"))}" == "( -- '?a '?a )"
+  expect "{merge(program("'a -- '?b, --"))}" == "( 'a -- 'a )"
+  expect "{merge(program("-- '?a, -- number"))}" == "( -- number )"
+  expect "{merge(program("-- '?a '?b, -- '?c '?c"))}" == "( -- '?a '?a )"
+  expect "{repeat(parsed("'a -- '?b").named("body"))}" == "( 'a -- 'a )"
 }
 
 test "marks are printed after the alphabet runs out" {
   items = List.filled_by(28, at => Item<Kind>.placeholder("item {at}"))
   made = Effect.new(items[..27], items[26..])
-  expect "{made}".ends_with(" 'z 'a1 -- 'a1 '?b1 )") and effect("{made}") == made
+  expect "{made}".ends_with(" 'z 'a1 -- 'a1 '?b1 )") and parsed("{made}") == made
 }
 
 // Renames a printed effect's placeholders to a, b, c and so on, and leaves all else as it is.
@@ -188,7 +180,7 @@ test "every effect of up to five words is read as the plain reader has it" {
     spelled = words.map(word => word.0)
     for middle in 0..=size {
       text = "{spelled[..middle].join(" ")} -- {spelled[middle..].join(" ")}"
-      reading = Reading.accepted(effect(text)) catch e { Reading.refused(e) }
+      reading = Reading.accepted(parsed(text)) catch e { Reading.refused(e) }
       expect reading == plain_reading(words, middle)
     }
   }

@@ -31,7 +31,7 @@ test "branches that change the depth by different amounts are refused" {
 }
 
 test "a wrong depth is reported before an earlier wrong type" {
-  expect merge(program("one hello drop")) fails Unbalanced { step: "drop", index: 2, .. }
+  expect merge(program("one, hello, drop")) fails Unbalanced { step: "drop", index: 2, .. }
 }
 
 test "branches can't take different types" {
@@ -79,8 +79,8 @@ test "a branch's inputs are checked before a deeper item that it leaves" {
 }
 
 test "the greatest depth is one branch's rise on top of another's inputs" {
-  tall = compose(program("one one one drop drop drop")).named("tall")
-  deep = compose(program("swap swap")).named("deep")
+  tall = compose(program("one, one, one, drop, drop, drop")).named("tall")
+  deep = compose(program("swap, swap")).named("deep")
   expect merge([tall, deep]).greatest_depth() == 5 and merge([deep, tall]).greatest_depth() == 5
 }
 

@@ -1,10 +1,8 @@
 // The names that an effect's placeholders are printed with.
 
 import random
-import ../stackeffects { Effect, Item, Line, Step, check_routine, compose, merge, repeat }
-import ./helpers { Kind }
-
-fn effect(text: Str) -> Effect<Kind> { Effect.parse(text, Kind.from_name) }
+import ../stackeffects { Effect, Item, Line, check_routine, compose, merge, repeat }
+import ./helpers { Kind, composed, parsed, printed, program, step_of }
 
 fn placeholders(names: [Text]) -> List<Item<Kind>> { names.map(name => :placeholder(name)) }
 
@@ -12,15 +10,8 @@ fn listed(inputs: [Text], outputs: [Text]) -> Effect<Kind> {
   Effect.new(placeholders(inputs), placeholders(outputs))
 }
 
-// Also expects the text to read back.
-fn printed(made: Effect<Kind>) -> Text {
-  read_back = effect("{made}")
-  expect read_back.inputs() == made.inputs() and read_back.outputs() == made.outputs()
-  "{made}"
-}
-
 test "a written effect prints its names, and lists its letters" {
-  swap = each(effect("'below 'top -- 'top 'below"), listed(["below", "top"], ["top", "below"]))
+  swap = each(parsed("'below 'top -- 'top 'below"), listed(["below", "top"], ["top", "below"]))
   expect printed(swap) == "( 'below 'top -- 'top 'below )"
   expect swap.inputs() == placeholders(["a", "b"]) and swap.outputs() == placeholders(["b", "a"])
 }
@@ -34,7 +25,7 @@ test "whatever names the notation takes are printed just as they were written" {
     "( 'a' ''a '' '-- 'größe -- '?'b '?--- )",
   )
 
-  expect printed(effect(text)) == text
+  expect printed(parsed(text)) == text
 }
 
 test "a name that the notation can't spell is printed as its letter" {
@@ -56,31 +47,14 @@ const constant_drop: Effect<Kind> = Effect.new([:placeholder("junk")], [])
 test "an effect can be a constant" { expect printed(constant_drop) == "( 'junk -- )" }
 
 test "names don't count when steps are compared, or in the key that README.md suggests" {
-  expect effect("'x --").named("drop") == effect("'y --").named("drop")
+  expect parsed("'x --").named("drop") == parsed("'y --").named("drop")
 
-  effects = [effect("'x --"), effect("'y --"), effect("flag --")]
+  effects = [parsed("'x --"), parsed("'y --"), parsed("flag --")]
   keys = effects.map(made => (made.inputs(), made.outputs(), made.greatest_depth()))
   expect Set.of(keys).size == 2
 }
 
-const dictionary: Map<Text, Text> = Map.of_pairs([
-  ("swap", "'below 'top -- 'top 'below"),
-  ("dup", "'item -- 'item 'item"),
-  ("drop", "'junk --"),
-  ("nip", "'old 'new -- 'new"),
-  ("null", "-- '?nothing"),
-  ("negate", "number -- number"),
-  ("skip", "--"),
-])
-
-// Commas set the steps apart, and each is a word of the dictionary or is in the notation.
-fn steps(text: Str) -> List<Step<Kind>> {
-  text.split(',').map(step => effect(dictionary.get(step.trim()) else step).named(step))
-}
-
-fn composed(text: Str) -> Text { printed(compose(steps(text))) }
-
-fn merged(text: Str) -> Text { printed(merge(steps(text))) }
+fn merged(text: Str) -> Text { printed(merge(program(text))) }
 
 test "a placeholder is named by the first step to take its deepest input" {
   expect composed("swap, dup") == "( 'below 'top -- 'top 'below 'below )"
@@ -90,8 +64,8 @@ test "a placeholder is named by the first step to take its deepest input" {
 }
 
 test "a combined step passes its names on" {
-  group = compose(steps("drop, swap")).named("group")
-  expect printed(compose([group] + steps("negate"))) == "( number 'top 'junk -- 'top number )"
+  group = compose(program("drop, swap")).named("group")
+  expect printed(compose([group] + program("negate"))) == "( number 'top 'junk -- 'top number )"
 }
 
 test "the first branch to take an item names it" {
@@ -102,7 +76,7 @@ test "the first branch to take an item names it" {
 }
 
 test "a loop has its body's names" {
-  expect printed(repeat(steps("swap")[0])) == "( 'below 'below -- 'below 'below )"
+  expect printed(repeat(step_of("swap"))) == "( 'below 'below -- 'below 'below )"
 }
 
 test "in a combined effect, a placeholder that no input has keeps its letter" {
@@ -111,14 +85,14 @@ test "in a combined effect, a placeholder that no input has keeps its letter" {
 }
 
 test "a routine's effect has letters, and passes them on" {
-  report = check_routine(steps("swap, dup").map(step => Line<Kind>.step(step)))
+  report = check_routine(program("swap, dup").map(step => Line<Kind>.step(step)))
   routine = report.effect() else panic("it reaches its end")
   expect printed(routine) == "( 'a 'b -- 'b 'a 'a )"
   expect report.stack_before(1) == placeholders(["b", "a"])
 
   step = routine.named("routine")
-  expect printed(compose(steps("drop") + [step])) == "( 'a 'b 'junk -- 'b 'a 'a )"
-  expect printed(compose([step] + steps("drop, drop, nip"))) == "( 'old 'a 'b -- 'b )"
+  expect printed(compose(program("drop") + [step])) == "( 'a 'b 'junk -- 'b 'a 'a )"
+  expect printed(compose([step] + program("drop, drop, nip"))) == "( 'old 'a 'b -- 'b )"
 }
 
 test "two placeholders are never printed with one name" {
@@ -132,20 +106,20 @@ test "a suffix never displaces a name" {
 }
 
 test "a suffix is only there while it's needed" {
-  group = compose(steps("'x -- 'x, 'x 'y -- 'y 'x")).named("group")
+  group = compose(program("'x -- 'x, 'x 'y -- 'y 'x")).named("group")
   expect printed(group.effect) == "( 'x 'x_2 -- 'x_2 'x )"
-  expect printed(compose([group] + steps("negate"))) == "( number 'x -- 'x number )"
+  expect printed(compose([group] + program("negate"))) == "( number 'x -- 'x number )"
 }
 
 test "how steps are grouped doesn't change what's printed" (seed: u64) {
   var rng = random.new(seed)
-  words = steps("swap, dup, drop, nip, null, negate, skip, 'b 'b -- 'b, 'a 'junk_2 'top -- 'a")
-  program = List.filled_by(8, _ => words[rng.below(words.size)])
-  whole = printed(compose(program))
-  for to in 0..=program.size {
+  words = program("swap, dup, drop, nip, null, negate, skip, 'b 'b -- 'b, 'a 'junk_2 'top -- 'a")
+  steps = List.filled_by(8, _ => words[rng.below(words.size)])
+  whole = printed(compose(steps))
+  for to in 0..=steps.size {
     for from in 0..=to {
-      group = compose(program[from..to]).named("group")
-      expect printed(compose(program[..from] + [group] + program[to..])) == whole
+      group = compose(steps[from..to]).named("group")
+      expect printed(compose(steps[..from] + [group] + steps[to..])) == whole
     }
   }
 }
@@ -177,7 +151,7 @@ test "whatever names clash, a combined effect reads back" {
       choice = merge([listed([name], [name]).named("top"), keep])
       _ = printed(choice)
       _ = printed(repeat(choice.named("body")))
-      _ = printed(compose([drop, drop, keep] + steps("null")))
+      _ = printed(compose([drop, drop, keep] + program("null")))
     }
   }
 }

@@ -1,6 +1,6 @@
 import unicode
 import ../stackeffects { Effect, Item }
-import ./helpers { Kind, Shape, effect_of, parsed }
+import ./helpers { Kind, Shape, complaint_about, effect_of, parsed }
 
 test "an effect is read with or without parentheses, however it's spaced" {
   text =
@@ -177,10 +177,6 @@ test "a printed effect reads back, whatever parentheses its types have" {
   words = ["(", ")", ")(", "((", "(a", "a)", "(a)", "(--", "--)"]
   effect = of_types([words[each(0..words.size)]], [words[each(0..words.size)]])
   expect parsed_freely("{effect}") == effect
-}
-
-fn complaint_about(text: Str) -> Text {
-  "{parsed(text)}" catch e { "{e}" }
 }
 
 expect complaint_about("number") == "an effect needs -- between its inputs and its outputs"

@@ -44,7 +44,7 @@ test "a loop that runs at least once may start with another type" {
 }
 
 test "a loop is as deep as its body" {
-  expect repeat(compose(program("dup dup add add")).named("triple")).greatest_depth() == 3
+  expect repeat(compose(program("dup, dup, add, add")).named("triple")).greatest_depth() == 3
 }
 
 test "a loop is a choice between its body and doing nothing" (shape: Shape) {

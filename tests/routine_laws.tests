@@ -39,7 +39,7 @@ test "whichever way a routine goes, each line finds the stack that's reported" (
   for _ in 0..5 { walk_routine(edit rng) }
 }
 
-fn effect_of(lines: [Line<Kind>]) -> Effect<Kind>? {
+fn effect_if_accepted(lines: [Line<Kind>]) -> Effect<Kind>? {
   report = check_routine(lines) catch _ { return none }
   report.effect() else panic("the end can be reached")
 }
@@ -52,17 +52,17 @@ fn random_body(edit rng: random.Rng, change: Int) -> List<Step<Kind>> {
   steps
 }
 
-fn spelled(steps: [Step<Kind>]) -> List<Line<Kind>> { steps.map(step => :step(step)) }
+fn as_lines(steps: [Step<Kind>]) -> List<Line<Kind>> { steps.map(step => :step(step)) }
 
 test "a sequence has the effect that composing gives, or the very same mismatch" (seed: u64) {
   var rng = random.new(seed)
   steps = List.filled_by(rng.below(20), _ => random_step(edit rng, rng.below(5) - 2))
   effect = compose(steps) catch problem {
-    expect check_both(spelled(steps), none) == :mismatch(problem)
+    expect check_both(as_lines(steps), none) == :mismatch(problem)
     return
   }
 
-  expect effect_of(spelled(steps)) == effect
+  expect effect_if_accepted(as_lines(steps)) == effect
 }
 
 test "a choice has the effect that merging gives, or both are refused" (seed: u64) {
@@ -75,10 +75,10 @@ test "a choice has the effect that merging gives, or both are refused" (seed: u6
   names = List.filled_by(bodies.size, at => "{at}")
   var lines: List<Line<Kind>> = [:branch(names[1..])]
   for at, body in bodies {
-    lines += [Line<Kind>.label(names[at])] + spelled(body) + leave
+    lines += [Line<Kind>.label(names[at])] + as_lines(body) + leave
   }
 
-  expect effect_of(lines + lines_of("end:")) == merged
+  expect effect_if_accepted(lines + lines_of("end:")) == merged
 }
 
 test "a loop has the effect that repeating gives, or both are refused" (seed: u64) {
@@ -92,5 +92,5 @@ test "a loop has the effect that repeating gives, or both are refused" (seed: u6
     ("top:", "branch top"),
   )
 
-  expect effect_of(lines_of(opening) + spelled(body) + lines_of(closing)) == repeated
+  expect effect_if_accepted(lines_of(opening) + as_lines(body) + lines_of(closing)) == repeated
 }

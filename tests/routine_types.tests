@@ -4,35 +4,35 @@ import ../stackeffects { Effect, Mismatch, TypeConflict, check_routine, compose 
 import ./assembler { checked, complaint }
 import ./helpers { Kind }
 
-fn effect_of(text: Str, max_inputs: Size? = none) -> Effect<Kind> {
+fn routine_effect(text: Str, max_inputs: Size? = none) -> Effect<Kind> {
   checked(text, max_inputs).effect() else panic("the end can be reached")
 }
 
-fn printed(text: Str) -> Text { "{effect_of(text)}" }
+fn effect_text(text: Str) -> Text { "{routine_effect(text)}" }
 
-expect effect_of("") == Effect<Kind>.new([], [])
+expect routine_effect("") == Effect<Kind>.new([], [])
 
 test "an early return and a loop that's entered in its middle have one effect" {
-  early = effect_of("dup, one, less, test, branch big, drop, one, return, big:, dup, add")
+  early = routine_effect("dup, one, less, test, branch big, drop, one, return, big:, dup, add")
   expect "{early}" == "( number -- number )" and early.greatest_depth() == 3
-  expect effect_of("jump check, body:, one, add, check:, dup, one, less, test, branch body")
+  expect routine_effect("jump check, body:, one, add, check:, dup, one, less, test, branch body")
     == early
 }
 
 test "placeholders are narrowed as far as the ways need, and no further" {
-  expect printed("top:, swap, branch top") == "( 'a 'a -- 'a 'a )"
-  expect printed("top:, swap, swap, branch top") == "( 'a 'b -- 'a 'b )"
-  expect printed("branch other, null, jump end, other:, yes, end:") == "( -- flag )"
-  expect printed("branch other, null, return, other:, null") == "( -- '?a )"
-  expect printed("dup, null, swap, drop, drop") == "( 'a -- 'a )"
+  expect effect_text("top:, swap, branch top") == "( 'a 'a -- 'a 'a )"
+  expect effect_text("top:, swap, swap, branch top") == "( 'a 'b -- 'a 'b )"
+  expect effect_text("branch other, null, jump end, other:, yes, end:") == "( -- flag )"
+  expect effect_text("branch other, null, return, other:, null") == "( -- '?a )"
+  expect effect_text("dup, null, swap, drop, drop") == "( 'a -- 'a )"
 }
 
 test "a loop's first pass has the types of the others" {
-  expect printed("top:, drop, one, branch top") == "( number -- number )"
+  expect effect_text("top:, drop, one, branch top") == "( number -- number )"
 }
 
 test "a way that aborts has a say in the inputs, and lines that can't be reached don't" {
-  effect = effect_of("test, branch ok, one, one, add, add, abort, ok:, return, yes, add")
+  effect = routine_effect("test, branch ok, one, one, add, add, abort, ok:, return, yes, add")
   expect "{effect}" == "( number flag -- number )" and effect.greatest_depth() == 3
 }
 
@@ -46,14 +46,14 @@ test "a routine that never ends is accepted, and has no effect" {
 
 test "a limit changes nothing in an effect" {
   routine = "one, branch skip, add, dup, skip:"
-  expect printed(routine) == "( number -- number number )"
-  expect effect_of(routine).greatest_depth() == 2
-  expect effect_of(routine, max_inputs: each(1, 5)) == effect_of(routine)
+  expect effect_text(routine) == "( number -- number number )"
+  expect routine_effect(routine).greatest_depth() == 2
+  expect routine_effect(routine, max_inputs: each(1, 5)) == routine_effect(routine)
 }
 
 test "a routine's effect is a step like any other, and its labels are its own" {
-  step = effect_of("top:, swap, branch top").named("shuffle")
-  expect "{compose([step, effect_of("test").named("test")])}" == "( flag flag -- flag )"
+  step = routine_effect("top:, swap, branch top").named("shuffle")
+  expect "{compose([step, routine_effect("test").named("test")])}" == "( flag flag -- flag )"
   outer = check_routine<Kind>([:label("top"), :step(step), :step(step), :branch(["top"])])
   expect outer.effect() == step.effect
 }
