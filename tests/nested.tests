@@ -2,8 +2,9 @@
 // Only such a step can get deeper than both its inputs and its outputs.
 
 import random
+import ./generated_steps { sparse_row }
 import ./helpers { Shape, Word }
-import ./model { Twin, compose_both, merge_both, repeat_both, sparse_row, twin_of }
+import ./plain_steps { Twin, compose_both, merge_both, repeat_both, twin_of }
 
 type Call = compose | merge | repeat
 

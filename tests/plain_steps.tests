@@ -1,9 +1,9 @@
-// A slow, plain checker, which shares no code with the package. It keeps whole stacks, takes inputs
-// as it finds that it needs them, and rewrites every item when it learns a placeholder's type.
+// A slow, plain checker for compose, merge and repeat, which shares no code with the package. It
+// keeps whole stacks, takes inputs as it finds that it needs them, and rewrites every item when it
+// learns a placeholder's type.
 
-import random
 import ../stackeffects { Effect, Item, Mismatch, Side, Step, Unbalanced, compose, merge, repeat }
-import ./helpers { Kind, Shape, Word, effect_of, item_of }
+import ./helpers { Kind, Shape, effect_of, item_of }
 import ./plain_names { plain_text, taken_in_choice, taken_in_sequence, with_names_from }
 
 type Row = List<Item<Kind>>
@@ -194,65 +194,4 @@ pub fn repeat_both(body: Twin) -> Twin? {
       Unbalanced(problem) => refused(unbalanced(problem), expected)
     }
   }
-}
-
-fn expect_agreement(shapes: [Shape]) {
-  steps = shapes.map(twin_of)
-  _ = compose_both(steps)
-  if steps.is_empty() { return }
-  _ = merge_both(steps)
-  _ = repeat_both(steps[0])
-}
-
-test "any steps get the plain checker's answer" (shapes: List<Shape>) { expect_agreement(shapes) }
-
-test "every pair of small steps gets the plain checker's answer" {
-  set_time_limit(120s)
-  words: List<Word> = [:number, :text, :a, :b]
-  var rows: List<List<Word>> = [[]]
-  for first in words {
-    rows.push([first])
-    for second in words { rows.push([first, second]) }
-  }
-
-  shapes = rows.flat_map(inputs => rows.map(outputs => Shape { inputs, outputs }))
-  for first in shapes {
-    for second in shapes { expect_agreement([first, second]) }
-  }
-}
-
-// Generated steps usually clash at once. These name a type rarely, so what's known of one has to
-// travel a long way.
-pub fn sparse_row(edit rng: random.Rng, size: Int) -> List<Word> {
-  List.filled_by(
-    size,
-    _ => Word.all[if rng.below(10) == 0 { rng.below(2) } else { 2 + rng.below(3) }],
-  )
-}
-
-test "long programs get the plain checker's answer" (seed: u64) {
-  var rng = random.new(seed), shapes = List<Shape>()
-  for _ in 0..rng.below(40) {
-    shapes.push(Shape {
-      inputs: sparse_row(edit rng, rng.below(4)),
-      outputs: sparse_row(edit rng, rng.below(4)),
-    })
-  }
-
-  expect_agreement(shapes)
-}
-
-test "balanced branches get the plain checker's answer" (seed: u64) {
-  var rng = random.new(seed), shapes = List<Shape>()
-  taken = rng.below(2)
-  left = rng.below(2)
-  for _ in 0..=rng.below(4) {
-    shared = rng.below(5)
-    shapes.push(Shape {
-      inputs: sparse_row(edit rng, taken + shared),
-      outputs: sparse_row(edit rng, left + shared),
-    })
-  }
-
-  expect_agreement(shapes)
 }
