@@ -1,5 +1,5 @@
 import ../stackeffects { Effect, Mismatch, Step, compose }
-import ./helpers { Kind, Shape, composed, effect_of, parsed, program, steps_of }
+import ./helpers { Kind, Shape, composed, effect_of, parsed, printed, program, steps_of }
 
 expect composed("") == "( -- )"
 expect composed("dup, add") == "( number -- number )"
@@ -29,6 +29,14 @@ test "effects that reach different depths aren't equal" {
   expect "{effect}" == "( 'item -- 'item )" and effect != parsed("'a -- 'a")
 }
 
+test "a printed effect doesn't keep its greatest depth" {
+  effect = compose(program("'a -- 'a 'a, number number -- number"))
+  expect printed(effect) == "( number -- number )" and effect.greatest_depth() == 2
+
+  read_back = parsed("{effect}")
+  expect read_back.greatest_depth() == 1 and read_back != effect
+}
+
 test "a mismatch names the step, the position and the two types" {
   expect composed("one, hello, one, add, drop") fails Mismatch {
     step: "add",
@@ -56,6 +64,28 @@ test "a placeholder is expected to keep the type that it met first" {
 
 test "of several mismatches, the deepest in the first step is reported" {
   expect composed("hello, hello, add, length") fails Mismatch { index: 2, position: 1, .. }
+}
+
+type Labeled { id: Int, label: Text }
+
+Labeled is Equal {
+  fn equals(self, other: Self) -> Bool { @id == other.id }
+}
+
+test "types are compared by their own equals" {
+  push = Effect<Labeled>.new([], [:known(Labeled { id: 1, label: "a" })]).named("push")
+  same = Effect<Labeled>.new([:known(Labeled { id: 1, label: "b" })], []).named("same")
+  other = Effect<Labeled>.new([:known(Labeled { id: 2, label: "a" })], []).named("other")
+
+  effect = compose([push, same])
+  expect effect.inputs() == [] and effect.outputs() == [] and effect.greatest_depth() == 1
+  expect compose([push, other]) fails Mismatch {
+    index: 1,
+    position: 0,
+    expected: Labeled { id: 2, .. },
+    found: Labeled { id: 1, .. },
+    ..,
+  }
 }
 
 test "one step composes to itself" (shape: Shape) {

@@ -127,6 +127,7 @@ test "how steps are grouped doesn't change what's printed" (seed: u64) {
 test "a suffix goes before all of the ' that end a name" {
   expect composed("'x' --, 'x' --") == "( 'x' 'x_2' -- )"
   expect composed("'x' --, 'x_2' --, 'x' --") == "( 'x' 'x_2' 'x_3' -- )"
+  expect composed("'x' --, 'x --, 'x' --, 'x --") == "( 'x 'x' 'x_2 'x_2' -- )"
   expect composed("''x'' --, ''x'' --") == "( ''x'' ''x_2'' -- )"
   expect merged("'x' -- 'x', 'x' 'y -- 'x' 'y") == "( 'x' 'x_2' -- 'x' 'x_2' )"
   expect composed("'' --, '' --") == "( '' '_2' -- )"

@@ -157,6 +157,10 @@ test "types are checked for pairs once the effect's own pair is left out" {
   expect parsed_freely("(0,1] -- [0,1)") == of_types(["0,1]"], ["[0,1"])
 }
 
+test "only the counts of a type's parentheses matter" {
+  expect parsed_freely(")( -- a)(b") == of_types([")("], ["a)(b"])
+}
+
 test "that check is only waived if both of the effect's own stand apart" {
   expect parsed_freely("( (0,1] -- [0,1) )") == of_types(["(0,1]"], ["[0,1)"])
   expect parsed_freely("( ( a -- b ) )") == of_types(["(", "a"], ["b", ")"])

@@ -1,6 +1,8 @@
 // The stack that's reported before each line of a routine.
 
-import ./assembler { checked }
+import ../stackeffects { Item }
+import ./assembler { checked, complaint }
+import ./helpers { Kind }
 
 fn before(line: Size, text: Str) -> Text {
   stack = checked(text).stack_before(line) else return "unreached"
@@ -47,3 +49,21 @@ test "a limit changes no line's stack" {
 }
 
 expect checked("").line_count() == 0 and checked("one, return, drop").line_count() == 3
+
+test "a null has one type, whichever way the routine goes on from it" {
+  expect complaint("null, branch x, number --, return, x:, test")
+    == "test (step 5) needs flag at stack position 0, but finds number"
+
+  routine = "null, branch x, number --, return, x:, drop"
+  expect checked(routine).effect() is some(effect) and "{effect}" == "( -- )"
+  expect before(5, routine) == "number"
+}
+
+test "a line's own placeholder takes the next name after the alphabet runs out" {
+  routine = "drop, ".repeat(27) + "null, drop"
+  report = checked(routine)
+  letters = "a b c d e f g h i j k l m n o p q r s t u v w x y z a1".words()
+  expect report.inputs() == letters.map(letter => Item<Kind>.placeholder(letter))
+  expect report.greatest_depth() == 27
+  expect before(27, routine) == "" and before(28, routine) == "'b1"
+}
