@@ -160,8 +160,8 @@ pub proof fn reported_stacks_are_exact<T: Owned + Copy + Equal>(report: Report<T
       and report.describe(ends + here) returns whole {
     descriptions_agree(report, start, first, ends + here, whole)
     descriptions_agree(report, ends, second, ends + here, whole)
-    prove every at, item in inputs { is_listed_as(whole, at, item) }
-    prove every at, item in outputs { is_listed_as(whole, inputs.size + at, item) }
+    prove every at, item in inputs { is_named_as(whole, [], at, item) }
+    prove every at, item in outputs { is_named_as(whole, [], inputs.size + at, item) }
     line_is_exact(report, line, whole, inputs + outputs + stack)
   }
 }

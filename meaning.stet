@@ -56,17 +56,8 @@ spec fn is_filled_by<T: Owned + Equal>(items: [Item<T>], types: [Slot<T>]) -> Bo
     }
 }
 
-// Whether an item has a slot's type, or else is named for how many placeholders appear before its
-// own.
-spec fn is_listed_as<T: Owned + Equal>(slots: [Slot<T>], at: Int, item: Item<T>) -> Bool {
-  0 <= at < slots.size and match slots[at] {
-    :known(kind) => item is :known(same) and same == kind
-    :like(first) =>
-      item is :placeholder(name) and name.bytes == nth_name(placeholders_before(slots, first))
-  }
-}
-
-// The same, where the first few placeholders have names of their own.
+// Whether an item has a slot's type, or else its placeholder's name. Those past the end of the
+// names have their letters, so with no names, they all do.
 spec fn is_named_as<T: Owned + Equal>(
   slots: [Slot<T>],
   names: [Text],
@@ -82,20 +73,20 @@ spec fn is_named_as<T: Owned + Equal>(
 // The name of the placeholder that first appears at an index.
 spec fn name_at<T: Owned>(slots: [Slot<T>], names: [Text], first: Int) -> [u8] {
   number = placeholders_before(slots, first)
-  if number < names.size { names[number].bytes } else { nth_name(number) }
+  if number < names.size { names[number].bytes } else { nth_letter(number) }
 }
 
 // Whether a placeholder whose deepest input is at `at` has the name that a step has for that item,
 // if the step leaves so many items untouched underneath it.
 spec fn Effect.is_named_by(self, at: Int, step: Effect<T>, untouched: Int) -> Bool {
   own = at - untouched
-  not is_new_at(@slots, at)
+  not is_first_appearance(@slots, at)
     or (own < step.input_count()
-      and is_new_at(step.slots, own)
+      and is_first_appearance(step.slots, own)
       and name_at(@slots, @names, at) == name_at(step.slots, step.names, own))
 }
 
-spec fn is_new_at<T: Owned>(slots: [Slot<T>], at: Int) -> Bool {
+spec fn is_first_appearance<T: Owned>(slots: [Slot<T>], at: Int) -> Bool {
   0 <= at < slots.size and slots[at] is :like(first) and first == at
 }
 
@@ -139,18 +130,18 @@ spec fn is_first_to_take<T: Owned + Copy + Equal>(steps: [Step<T>], index: Int, 
 
 // Whether there's a name for a placeholder that the notation can spell, and no earlier one has.
 spec fn is_printable(names: [Text], number: Int) -> Bool {
-  names.get(number) is some(name) and is_placeholder_name(name) and not names[..number].has(name)
+  names.get(number) is some(name) and is_spellable_name(name) and not names[..number].has(name)
 }
 
 spec fn placeholders_before<T: Owned>(slots: [Slot<T>], end: Int) -> Int {
   claim 0 <= result <= max(end, 0)
 
   if end <= 0 { return 0 }
-  is_new = slots.get(end - 1) is some(:like(first)) and first == end - 1
-  placeholders_before(slots, end - 1) + if is_new { 1 } else { 0 }
+  is_first = slots.get(end - 1) is some(:like(first)) and first == end - 1
+  placeholders_before(slots, end - 1) + if is_first { 1 } else { 0 }
 }
 
-spec fn nth_name(number: Int) -> [u8] {
+spec fn nth_letter(number: Int) -> [u8] {
   require number >= 0
 
   [u8('a' + number % 26)] + if number < 26 { [] } else { decimal(number / 26) }
@@ -177,7 +168,7 @@ spec fn is_stray(word: Str) -> Bool {
 }
 
 spec fn can_be_spelled<T: Owned>(item: Item<T>) -> Bool {
-  if item is :placeholder(name) { is_placeholder_name(name) } else { true }
+  if item is :placeholder(name) { is_spellable_name(name) } else { true }
 }
 
 // Whether the words spell the items in order, with or without marks, apart from one in the middle.

@@ -1,16 +1,48 @@
 part of stackeffects
 
-// The names that an effect's placeholders are printed with. Placeholders are numbered from 0, in
-// the order in which they first appear, and a list of their names is in that order too.
+// Takes items apart into slots and names, and puts them together again to be listed or printed.
+//
+// Placeholders are numbered from 0, in the order in which they first appear, and a list of their
+// names is in that order too. A placeholder's letter comes from its number alone.
 
 // Whether a slot is a placeholder's first appearance.
 fn is_first_use<T: Owned>(slots: [Slot<T>], at: Size) -> Bool {
   slots.get(at) is some(:like(first)) and first == at
 }
 
+// The letters run from a to z, then from a1 to z1, and so on.
+fn letter_for(number: Size) -> Text {
+  claim result.bytes == nth_letter(number)
+
+  letter = Char('a' + u8(number % 26))
+  if number < 26 { "{letter}" } else { "{letter}{number / 26}" }
+}
+
 // A placeholder that's past the end of the names has its letter.
-fn name_or_letter(names: [Text], number: Size) -> Text {
-  names.get(number) else placeholder_name(number)
+fn name_or_letter(names: [Text], number: Size) -> Text { names.get(number) else letter_for(number) }
+
+fn slots_for<T: Owned + Copy + Equal>(items: [Item<T>]) -> List<Slot<T>> {
+  claim stands_for(result, items) and is_canonical(result)
+
+  var slots = List<Slot<T>>(), first_use = Map<Text, Size>()
+  for at, item in items {
+    invariant every name, first in first_use {
+      first < at and slots[first] == :like(first) and items[first] == :placeholder(name)
+    }
+
+    invariant every done in 0..at {
+      if items[done] is :placeholder(name) {
+        first_use.get(name) is some(first) and slots[done] == :like(first)
+      }
+    }
+
+    slots.push(match item {
+      :known(kind) => :known(kind)
+      :placeholder(name) => :like(first_use.get_or_insert(name, at))
+    })
+  }
+
+  slots
 }
 
 fn written_names<T: Owned + Equal>(items: [Item<T>], slots: [Slot<T>]) -> List<Text> {
@@ -40,6 +72,39 @@ fn written_names<T: Owned + Equal>(items: [Item<T>], slots: [Slot<T>]) -> List<T
   }
 
   names
+}
+
+fn named_items<T: Owned + Copy + Equal>(slots: [Slot<T>], names: [Text]) -> List<Item<T>> {
+  proved require is_canonical(slots)
+
+  claim result.size == slots.size
+    and every at, item in result { is_named_as(slots, names, at, item) }
+
+  var items = List<Item<T>>(), name_count = 0
+  for at, slot in slots {
+    // A name only depends on the slots before it, so `inputs` and `outputs` agree.
+    invariant name_count == placeholders_before(slots, at)
+
+    match slot {
+      :known(kind) => items.push(:known(kind))
+      :like(first) if first < at => items.push(items[first])
+      :like(_) => {
+        items.push(:placeholder(name_or_letter(names, name_count)))
+        name_count += 1
+      }
+    }
+  }
+
+  items
+}
+
+// The items as a caller gets them in a list, where each placeholder has its letter.
+fn lettered_items<T: Owned + Copy + Equal>(slots: [Slot<T>]) -> List<Item<T>> {
+  proved require is_canonical(slots)
+
+  claim result.size == slots.size and every at, item in result { is_named_as(slots, [], at, item) }
+
+  named_items(slots, [])
 }
 
 // Names the placeholders among a combined effect's inputs. `taken` has how many of those inputs had
@@ -84,7 +149,7 @@ fn Effect.pass_names(self, edit names: List<Text>, slots: [Slot<T>], from: Size,
   for at in from..to {
     invariant number == placeholders_before(@slots, at - from)
 
-    // Combining only narrows types, so a placeholder that's new there is new in the step too.
+    // Combining only narrows types, so a first appearance there is one in the step too.
     if is_first_use(slots, at) { names.push(name_or_letter(@names, number)) }
     if is_first_use(@slots, at - from) { number += 1 }
   }
@@ -109,7 +174,7 @@ fn Effect.printed_items(self) -> List<Item<T>> {
     if is_first_use(@slots, at) { count += 1 }
   }
 
-  with_names(@slots, readable_names(@names, count))
+  named_items(@slots, readable_names(@names, count))
 }
 
 // What's printed has to read back, so each placeholder needs a name of its own that the notation
@@ -128,7 +193,7 @@ fn readable_names(given: [Text], count: Size) -> List<Text> {
       if is_printable(given, done) { owners.get(given[done]) == done }
     }
 
-    if is_placeholder_name(name) { _ = owners.get_or_insert(name, number) }
+    if is_spellable_name(name) { _ = owners.get_or_insert(name, number) }
   }
 
   var names = List<Text>(), last_suffixes = Map<Text, Int>()
@@ -143,8 +208,8 @@ fn readable_names(given: [Text], count: Size) -> List<Text> {
     }
 
     stem = match given.get(number) {
-      some(name) if is_placeholder_name(name) => name
-      else => placeholder_name(number)
+      some(name) if is_spellable_name(name) => name
+      else => letter_for(number)
     }
 
     var name: Text = stem

@@ -154,13 +154,13 @@ fn parse_item<T: Owned>(word: Str, needs_pairs: Bool, type_named: fn(Str) -> T?)
   }
 
   name = word.strip_prefix(marked_prefix) else word.trim_prefix("'")
-  if not is_placeholder_name(name) { fail NotationError.bad_placeholder(word) }
+  if not is_spellable_name(name) { fail NotationError.bad_placeholder(word) }
   :placeholder(name)
 }
 
 // A stray comma or parenthesis would make a new placeholder, which is free to be any type. A ' may
 // only be at a name's ends, as in 'a', since 'a'b is two items with a space missing.
-fn is_placeholder_name(name: Str) -> Bool {
+fn is_spellable_name(name: Str) -> Bool {
   not name.is_empty() and name.trim_chars("'").chars.all(is_name_char)
 }
 
@@ -185,8 +185,8 @@ Effect<T: Owned + Copy + Equal + Shown> is Shown {
     for item in items[..@input_count()] { text.add("{item} ") }
     text.add("{separator} ")
     for at, item in items[@input_count()..] {
-      is_new = @slots[@input_count() + at] is :like(first) and first >= @input_count()
-      if is_new and item is :placeholder(name) {
+      needs_mark = @slots[@input_count() + at] is :like(first) and first >= @input_count()
+      if needs_mark and item is :placeholder(name) {
         text.add("{marked_prefix}{name} ")
       } else {
         text.add("{item} ")

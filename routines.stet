@@ -75,7 +75,7 @@ pub fn check_routine<T: Owned + Copy + Equal>(
 pub fn Report.inputs(self) -> List<Item<T>> {
   claim result.size == @input_count()
 
-  with_names(@describe(@layout.cells_at(0)))
+  lettered_items(@describe(@layout.cells_at(0)))
 }
 
 // The depth that the stack needs to have at the start.
@@ -118,7 +118,7 @@ pub fn Report.stack_before(self, line: Size) -> List<Item<T>>? {
 
   if @layout.before[line] is none { return none }
   ends = @end_cells()
-  var items = with_names(@describe(ends + @layout.cells_at(line)))
+  var items = lettered_items(@describe(ends + @layout.cells_at(line)))
   items.split_off(ends.size)
 }
 

@@ -64,7 +64,7 @@ pub fn Effect.new(inputs: [Item<T>], outputs: [Item<T>]) -> Effect<T> {
   }
 
   items = inputs + outputs
-  slots = without_names(items)
+  slots = slots_for(items)
   names = written_names(items, slots)
   Effect { slots, depths: Depths.of_step(inputs.size, outputs.size), names }
 }
@@ -73,17 +73,17 @@ pub fn Effect.new(inputs: [Item<T>], outputs: [Item<T>]) -> Effect<T> {
 // in which they first appear.
 pub fn Effect.inputs(self) -> List<Item<T>> {
   claim result.size == @input_count()
-  claim every at, item in result { is_listed_as(@slots, at, item) }
+  claim every at, item in result { is_named_as(@slots, [], at, item) }
 
-  with_names(@slots[..@input_count()])
+  lettered_items(@slots[..@input_count()])
 }
 
 // The items that are left in place of the inputs. Placeholders have the names that `inputs` uses.
 pub fn Effect.outputs(self) -> List<Item<T>> {
   claim result.size == @output_count()
-  claim every at, item in result { is_listed_as(@slots, @input_count() + at, item) }
+  claim every at, item in result { is_named_as(@slots, [], @input_count() + at, item) }
 
-  var items = with_names(@slots)
+  var items = lettered_items(@slots)
   items.split_off(@input_count())
 }
 
@@ -104,61 +104,4 @@ pub fn Effect.greatest_depth(self) -> Size {
   claim result >= @input_count() and result >= @output_count()
 
   @depths.greatest
-}
-
-fn without_names<T: Owned + Copy + Equal>(items: [Item<T>]) -> List<Slot<T>> {
-  claim stands_for(result, items) and is_canonical(result)
-
-  var slots = List<Slot<T>>(), first_use = Map<Text, Size>()
-  for at, item in items {
-    invariant every name, first in first_use {
-      first < at and slots[first] == :like(first) and items[first] == :placeholder(name)
-    }
-
-    invariant every done in 0..at {
-      if items[done] is :placeholder(name) {
-        first_use.get(name) is some(first) and slots[done] == :like(first)
-      }
-    }
-
-    slots.push(match item {
-      :known(kind) => :known(kind)
-      :placeholder(name) => :like(first_use.get_or_insert(name, at))
-    })
-  }
-
-  slots
-}
-
-fn with_names<T: Owned + Copy + Equal>(slots: [Slot<T>], names: [Text] = []) -> List<Item<T>> {
-  proved require is_canonical(slots)
-
-  claim result.size == slots.size
-    and every at, item in result { is_named_as(slots, names, at, item) }
-  claim names.size > 0 or every at, item in result { is_listed_as(slots, at, item) }
-
-  var items = List<Item<T>>(), name_count = 0
-  for at, slot in slots {
-    // A name only depends on the slots before it, so `inputs` and `outputs` agree.
-    invariant name_count == placeholders_before(slots, at)
-
-    match slot {
-      :known(kind) => items.push(:known(kind))
-      :like(first) if first < at => items.push(items[first])
-      :like(_) => {
-        items.push(:placeholder(name_or_letter(names, name_count)))
-        name_count += 1
-      }
-    }
-  }
-
-  items
-}
-
-// The names run from a to z, then from a1 to z1, and so on.
-fn placeholder_name(number: Size) -> Text {
-  claim result.bytes == nth_name(number)
-
-  letter = Char('a' + u8(number % 26))
-  if number < 26 { "{letter}" } else { "{letter}{number / 26}" }
 }

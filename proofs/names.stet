@@ -4,7 +4,7 @@ part of stackeffects
 // has a higher number than those before it, and no two numbers have the same name.
 proof fn listing_is_exact<T: Owned + Equal>(slots: [Slot<T>], items: [Item<T>]) {
   require is_canonical(slots), items.size == slots.size
-  require every at, item in items { is_listed_as(slots, at, item) }
+  require every at, item in items { is_named_as(slots, [], at, item) }
 
   claim stands_for(slots, items)
 }
@@ -12,7 +12,7 @@ proof fn listing_is_exact<T: Owned + Equal>(slots: [Slot<T>], items: [Item<T>]) 
 // Whether the placeholders that first appear in `slots[from..to]` have this step's names.
 spec fn Effect.has_passed(self, names: [Text], slots: [Slot<T>], from: Int, to: Int) -> Bool {
   every at in from..to {
-    if is_new_at(slots, at) {
+    if is_first_appearance(slots, at) {
       names.get(placeholders_before(slots, at)) is some(name)
         and name.bytes == name_at(@slots, @names, at - from)
     }
@@ -38,9 +38,9 @@ proof fn deep_items_stay<T: Owned + Copy + Equal>(steps: [Step<T>]) {
   }
 }
 
-// A step that accepts some of an effect's most general inputs has a new placeholder wherever they
-// do.
-proof fn new_in_step<T: Owned + Copy + Equal>(
+// A step that accepts some of an effect's most general inputs has a placeholder's first appearance
+// wherever they do.
+proof fn step_has_first_appearances<T: Owned + Copy + Equal>(
   whole: Effect<T>,
   step: Effect<T>,
   from: Int,
@@ -55,7 +55,7 @@ proof fn new_in_step<T: Owned + Copy + Equal>(
   }
 
   claim every at in from..to {
-    if is_new_at(whole.slots, at) { is_new_at(step.slots, at - from) }
+    if is_first_appearance(whole.slots, at) { is_first_appearance(step.slots, at - from) }
   }
 }
 
@@ -85,7 +85,7 @@ proof fn first_taker_has_name<T: Owned + Copy + Equal>(
   deep_items_stay(steps[..index])
   from = untouched_by(steps, index)
   to = depth_needed(steps) - depth_needed(steps[..index])
-  new_in_step(whole, steps[index].effect, from, to)
+  step_has_first_appearances(whole, steps[index].effect, from, to)
 }
 
 proof fn sequence_has_names<T: Owned + Copy + Equal>(

@@ -63,7 +63,7 @@ proof fn descriptions_agree<T: Owned + Copy + Equal>(
   require cells.is_prefix_of(more_cells)
 
   claim every at in 0..slots.size, item: Item<T> {
-    if is_listed_as(slots, at, item) { is_listed_as(more_slots, at, item) }
+    if is_named_as(slots, [], at, item) { is_named_as(more_slots, [], at, item) }
   }
 
   known = report.layout.stacks.solver.slots
@@ -91,7 +91,7 @@ proof fn line_is_exact<T: Owned + Copy + Equal>(
   spec cells = layout.cells(0) + layout.cells(report.line_count()) + layout.cells(line)
 
   require report.reaches(line), report.is_description(slots, cells)
-  require items.size == slots.size, every at, item in items { is_listed_as(slots, at, item) }
+  require items.size == slots.size, every at, item in items { is_named_as(slots, [], at, item) }
 
   claim every row: Row<T> {
     is_filled_by(items, row.types) == any typing: Typing<T> {
