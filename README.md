@@ -218,7 +218,7 @@ About routines:
 - The proofs are about values, and not about text. Those about `Effect.parse` start once the text is split into words, and those about printing stop once the names are chosen. Equal effects may print differently.
 - `check_routine` panics if a line is taken before it's reached, or if ways disagree anywhere but at a label or the end. Only a bug of its own could cause either, and that they never happen is only tested.
 
-meaning.stet, ways.stet and slots.stet define the claims' terms, and laws.stet has the claims that compare several calls.
+The files in terms/, and slots.stet, define the claims' terms, and laws.stet has the claims that compare several calls.
 
 ## What's only tested
 - The rest of reading the notation: splitting it into words, finding the outer pair, looking up types, which names it can spell, that a good effect is accepted, and which failure a bad one gets. tests/marks.tests compares `Effect.parse` with a plain reader, on every short effect that seven words can make.

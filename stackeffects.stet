@@ -9,13 +9,15 @@ part combining
 part laws
 part layout
 part lines
-part meaning
 part naming
 part notation
 part problems
 part room
 part routines
-part ways
+part terms/effects
+part terms/names
+part terms/notation
+part terms/ways
 part proofs/grouping
 part proofs/labels
 part proofs/layouts
