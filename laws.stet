@@ -2,8 +2,22 @@ part of stackeffects
 
 // Laws that compare several calls. They're only here for their proofs.
 
-fn outcome<T: Owned + Copy + Equal>(steps: [Step<T>]) -> Effect<T>? {
+// A call's outcome is its effect, or none if it gives none, so that a law can compare two with ==.
+fn compose_outcome<T: Owned + Copy + Equal>(steps: [Step<T>]) -> Effect<T>? {
   compose(steps) catch _ { none }
+}
+
+fn merge_outcome<T: Owned + Copy + Equal>(branches: [Step<T>]) -> Effect<T>? {
+  merge(branches) catch _ { none }
+}
+
+fn repeat_outcome<T: Owned + Copy + Equal>(body: Step<T>) -> Effect<T>? {
+  repeat(body) catch _ { none }
+}
+
+fn routine_outcome<T: Owned + Copy + Equal>(lines: [Line<T>]) -> Effect<T>? {
+  report = check_routine(lines) catch _ { return none }
+  report.effect()
 }
 
 // Two descriptions give equal effects if they differ only in placeholder names, and not otherwise.
@@ -83,7 +97,9 @@ pub proof fn grouping_is_ignored<T: Owned + Copy + Equal>(
   require compose(steps[from..to]) returns effect and effect == group.effect
   require grouped == steps[..from] + [group] + steps[to..]
 
-  claim if outcome(grouped) returns first and outcome(steps) returns second { first == second }
+  claim if compose_outcome(grouped) returns first and compose_outcome(steps) returns second {
+    first == second
+  }
 
   spliced = steps[..from] + [group] + steps[to..]
   equal_steps_agree(grouped, spliced)
@@ -100,7 +116,9 @@ pub proof fn grouping_is_ignored<T: Owned + Copy + Equal>(
 pub proof fn refusal_spreads<T: Owned + Copy + Equal>(steps: [Step<T>], from: Size, to: Size) {
   require from <= to <= steps.size
 
-  claim if outcome(steps[from..to]) returns none and outcome(steps) returns whole { whole is none }
+  claim if compose_outcome(steps[from..to]) returns none and compose_outcome(steps) returns whole {
+    whole is none
+  }
 
   if compose(steps) returns effect {
     allows_itself(effect)
@@ -113,7 +131,7 @@ pub proof fn refusal_spreads<T: Owned + Copy + Equal>(steps: [Step<T>], from: Si
 pub proof fn loops_unroll<T: Owned + Copy + Equal>(body: Step<T>, passes: [Step<T>]) {
   require are_passes_of(passes, body)
 
-  claim if repeat(body) returns looped and outcome(passes) returns composed {
+  claim if repeat(body) returns looped and compose_outcome(passes) returns composed {
     composed is some(unrolled)
       and (passes.size == 0 or unrolled.depths == looped.depths)
       and every before: Row<T>, after: Row<T> {
@@ -166,24 +184,19 @@ pub proof fn reported_stacks_are_exact<T: Owned + Copy + Equal>(report: Report<T
   }
 }
 
-fn routine_outcome<T: Owned + Copy + Equal>(lines: [Line<T>]) -> Effect<T>? {
-  report = check_routine(lines) catch _ { return none }
-  report.effect()
-}
-
-// A routine that only spells out a sequence, a choice or a loop has the effect that composing,
+// A routine that only writes out a sequence, a choice or a loop has the effect that composing,
 // merging or repeating gives, or both are refused.
 pub proof fn sequences_agree<T: Owned + Copy + Equal>(lines: [Line<T>], steps: [Step<T>]) {
-  require spells_sequence(lines, steps)
+  require is_flat_sequence(lines, steps)
 
-  claim if routine_outcome(lines) returns flat and outcome(steps) returns composed {
+  claim if routine_outcome(lines) returns flat and compose_outcome(steps) returns composed {
     flat == composed
   }
 
   sequence_has_ways(lines, steps, steps.size)
   sequence_has_runs(lines, steps)
-  outcome_is_exact(lines)
-  if routine_outcome(lines) returns flat and outcome(steps) returns composed {
+  routine_outcome_is_exact(lines)
+  if routine_outcome(lines) returns flat and compose_outcome(steps) returns composed {
     if flat is some(first) and composed is some(second) {
       sequence_has_depths(lines, steps, first.input_count(), first.greatest_depth())
     }
@@ -197,7 +210,7 @@ pub proof fn choices_agree<T: Owned + Copy + Equal>(
   names: [Text],
   branches: [Step<T>],
 ) {
-  require spells_choice(lines, names, branches)
+  require is_flat_choice(lines, names, branches)
 
   claim if routine_outcome(lines) returns flat and merge_outcome(branches) returns merged {
     flat == merged
@@ -205,7 +218,7 @@ pub proof fn choices_agree<T: Owned + Copy + Equal>(
 
   choice_has_ways(lines, names, branches)
   choice_has_runs(lines, names, branches)
-  outcome_is_exact(lines)
+  routine_outcome_is_exact(lines)
   if routine_outcome(lines) returns flat and merge_outcome(branches) returns merged {
     if flat is some(first) and merged is some(second) {
       choice_has_depths(lines, names, branches, first, second)
@@ -216,7 +229,7 @@ pub proof fn choices_agree<T: Owned + Copy + Equal>(
 }
 
 pub proof fn loops_agree<T: Owned + Copy + Equal>(lines: [Line<T>], body: Step<T>) {
-  require spells_loop(lines, body)
+  require is_flat_loop(lines, body)
 
   claim if routine_outcome(lines) returns flat and repeat_outcome(body) returns repeated {
     flat == repeated
@@ -224,7 +237,7 @@ pub proof fn loops_agree<T: Owned + Copy + Equal>(lines: [Line<T>], body: Step<T
 
   loop_has_ways(lines, body)
   loop_has_runs(lines, body)
-  outcome_is_exact(lines)
+  routine_outcome_is_exact(lines)
   if routine_outcome(lines) returns flat and repeat_outcome(body) returns repeated {
     if flat is some(first) {
       loop_has_depths(lines, body, first.input_count(), first.greatest_depth())
@@ -232,12 +245,4 @@ pub proof fn loops_agree<T: Owned + Copy + Equal>(lines: [Line<T>], body: Step<T
 
     outcomes_agree(lines, flat, repeated)
   }
-}
-
-fn merge_outcome<T: Owned + Copy + Equal>(branches: [Step<T>]) -> Effect<T>? {
-  merge(branches) catch _ { none }
-}
-
-fn repeat_outcome<T: Owned + Copy + Equal>(body: Step<T>) -> Effect<T>? {
-  repeat(body) catch _ { none }
 }

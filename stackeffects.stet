@@ -18,6 +18,7 @@ part terms/effects
 part terms/names
 part terms/notation
 part terms/ways
+part proofs/flat_forms
 part proofs/grouping
 part proofs/labels
 part proofs/layouts
@@ -26,7 +27,6 @@ part proofs/mismatches
 part proofs/names
 part proofs/reports
 part proofs/runs
-part proofs/spelling
 part proofs/ways
 
 import unicode

@@ -214,13 +214,14 @@ spec fn Layout.shows(self, guess: Guess<T>, typing: Typing<T>) -> Bool {
   }
 }
 
-spec fn spells_sequence<T: Owned + Copy + Equal>(lines: [Line<T>], steps: [Step<T>]) -> Bool {
+// Whether the lines are just the steps, in order.
+spec fn is_flat_sequence<T: Owned + Copy + Equal>(lines: [Line<T>], steps: [Step<T>]) -> Bool {
   lines.size == steps.size and every at, step in steps { lines[at] == :step(step) }
 }
 
 // A branch to some labels, each of which is followed by a step and a return. The first can be left
 // out of the branch's list, since it's the next line.
-spec fn spells_choice<T: Owned + Copy + Equal>(
+spec fn is_flat_choice<T: Owned + Copy + Equal>(
   lines: [Line<T>],
   names: [Text],
   branches: [Step<T>],
@@ -238,7 +239,7 @@ spec fn spells_choice<T: Owned + Copy + Equal>(
 }
 
 // That's `top:, branch out, body, jump top, out:`, with any two names.
-spec fn spells_loop<T: Owned + Copy + Equal>(lines: [Line<T>], body: Step<T>) -> Bool {
+spec fn is_flat_loop<T: Owned + Copy + Equal>(lines: [Line<T>], body: Step<T>) -> Bool {
   lines is [:label(top), :branch(targets), :step(step), :jump(target), :label(out)]
     and top != out
     and targets == [out]

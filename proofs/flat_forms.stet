@@ -1,6 +1,7 @@
 part of stackeffects
 
-// Shows that a routine which spells out another call has that call's ways, stacks and depths.
+// Shows that a routine which is the flat form of a sequence, a choice or a loop has the stacks and
+// depths that composing, merging or repeating gives.
 
 spec fn is_well_formed<T: Owned + Copy + Equal>(lines: [Line<T>]) -> Bool {
   can_reach(lines, lines.size) and every at in 0..lines.size { has_good_labels(lines, at) }
@@ -27,7 +28,10 @@ spec fn is_outcome_of<T: Owned + Copy + Equal>(found: Effect<T>?, lines: [Line<T
   }
 }
 
-proof fn outcome_is_exact<T: Owned + Copy + Equal>(lines: [Line<T>]) {
+// This has to be a lemma, and not a claim on `routine_outcome`. A program only proves the claims of
+// the functions that it reaches, so in one that checks no routine, such as test/large.stet, that
+// claim would be unconfirmed, though three laws rest on it.
+proof fn routine_outcome_is_exact<T: Owned + Copy + Equal>(lines: [Line<T>]) {
   require is_well_formed(lines)
 
   claim if routine_outcome(lines) returns flat { is_outcome_of(flat, lines) }
@@ -76,7 +80,7 @@ proof fn sequence_has_ways<T: Owned + Copy + Equal>(
   steps: [Step<T>],
   count: Int,
 ) {
-  require spells_sequence(lines, steps), 0 <= count <= steps.size
+  require is_flat_sequence(lines, steps), 0 <= count <= steps.size
 
   claim every at in 0..=count {
     can_happen(lines, visit_after(steps, at)) and can_reach(lines, at)
@@ -90,7 +94,7 @@ proof fn sequence_has_ways<T: Owned + Copy + Equal>(
 }
 
 proof fn sequence_has_runs<T: Owned + Copy + Equal>(lines: [Line<T>], steps: [Step<T>]) {
-  require spells_sequence(lines, steps)
+  require is_flat_sequence(lines, steps)
 
   claim every before: Row<T>, after: Row<T> {
     can_go(lines, before, after) == can_run(steps, before, after)
@@ -124,7 +128,9 @@ proof fn sequence_has_depths<T: Owned + Copy + Equal>(
   inputs: Int,
   greatest: Int,
 ) {
-  require spells_sequence(lines, steps), is_balanced(lines), is_just_enough(lines, inputs, greatest)
+  require is_flat_sequence(lines, steps),
+    is_balanced(lines),
+    is_just_enough(lines, inputs, greatest)
 
   claim inputs == depth_needed(steps) and greatest == inputs + greatest_rise(steps)
 
@@ -154,7 +160,7 @@ proof fn choice_has_lines<T: Owned + Copy + Equal>(
   names: [Text],
   branches: [Step<T>],
 ) {
-  require spells_choice(lines, names, branches)
+  require is_flat_choice(lines, names, branches)
 
   claim every place in 1..lines.size {
     0 <= branch_at(place) < branches.size and match place - 3 * branch_at(place) {
@@ -171,7 +177,7 @@ proof fn choice_has_ways<T: Owned + Copy + Equal>(
   names: [Text],
   branches: [Step<T>],
 ) {
-  require spells_choice(lines, names, branches)
+  require is_flat_choice(lines, names, branches)
 
   claim is_well_formed(lines)
   claim every at, branch in branches { has_branch(lines, at, branch) }
@@ -203,7 +209,7 @@ proof fn choice_has_runs<T: Owned + Copy + Equal>(
   names: [Text],
   branches: [Step<T>],
 ) {
-  require spells_choice(lines, names, branches)
+  require is_flat_choice(lines, names, branches)
 
   claim every before: Row<T>, after: Row<T> {
     if all_allow(branches, before, after) { can_go(lines, before, after) }
@@ -256,7 +262,7 @@ proof fn choice_has_depths<T: Owned + Copy + Equal>(
   flat: Effect<T>,
   merged: Effect<T>,
 ) {
-  require spells_choice(lines, names, branches), is_balanced(lines)
+  require is_flat_choice(lines, names, branches), is_balanced(lines)
   require is_just_enough(lines, flat.input_count(), flat.greatest_depth())
   require every branch in branches {
     branch.effect.input_count() <= merged.input_count()
@@ -280,7 +286,7 @@ proof fn choice_has_depths<T: Owned + Copy + Equal>(
 }
 
 proof fn loop_has_ways<T: Owned + Copy + Equal>(lines: [Line<T>], body: Step<T>) {
-  require spells_loop(lines, body)
+  require is_flat_loop(lines, body)
 
   spec change = body.effect.depth_change()
 
@@ -295,7 +301,7 @@ proof fn loop_has_ways<T: Owned + Copy + Equal>(lines: [Line<T>], body: Step<T>)
 }
 
 proof fn loop_has_runs<T: Owned + Copy + Equal>(lines: [Line<T>], body: Step<T>) {
-  require spells_loop(lines, body)
+  require is_flat_loop(lines, body)
 
   claim every stack: Row<T> {
     if body.effect.allows(stack, stack) { can_go(lines, stack, stack) }
@@ -322,7 +328,7 @@ proof fn loop_has_depths<T: Owned + Copy + Equal>(
   inputs: Int,
   greatest: Int,
 ) {
-  require spells_loop(lines, body), is_balanced(lines), is_just_enough(lines, inputs, greatest)
+  require is_flat_loop(lines, body), is_balanced(lines), is_just_enough(lines, inputs, greatest)
 
   claim inputs == body.effect.input_count() and greatest == body.effect.greatest_depth()
 
