@@ -40,42 +40,60 @@ NotationError is Shown {
 // apart as words, so that a forgotten one can't pass for a type.
 pub fn Effect.parse(text: Str, type_named: fn(Str) -> T?) -> Effect<T> fails NotationError {
   // Every output is a named type, has the type of one of the inputs, or was marked.
-  claim if succeeds { result.is_read_from(words_inside(text)) }
+  claim if succeeds { result.is_read_from(read_parentheses(text).words) }
 
   // Each placeholder is printed with the name that it was written with.
   claim if succeeds {
-    spell_all(words_inside(text), result.input_count(), result.printed_items())
+    spell_all(read_parentheses(text).words, result.input_count(), result.printed_items())
   }
 
   // A forgotten parenthesis never becomes a type, or a part of one.
   claim if succeeds and not is_set_apart(unicode.words(text)) {
-    every word in words_inside(text) { not is_stray(word) }
+    every word in read_parentheses(text).words { not is_stray(word) }
   }
 
-  words = words_inside(text)
+  Inside { words, first_unpaired } = read_parentheses(text)
   middle = words.find(separator) else fail :no_separator
   if words[middle + 1..].has(separator) { fail :second_separator }
-  needs_pairs = unicode.words(text) is not ["(", .., ")"]
-  inputs = parse_inputs(words[..middle], needs_pairs, type_named)
-  outputs = parse_outputs(words[middle + 1..], inputs, needs_pairs, type_named)
+
+  // The first wrong word is blamed, so those before an unpaired one are still read.
+  end = first_unpaired else words.size
+  inputs = parse_inputs(words[..min(middle, end)], type_named)
+  outputs = parse_outputs(words[min(middle + 1, end)..end], inputs, type_named)
+  if first_unpaired is some(at) { fail :unpaired_parenthesis(words[at]) }
   Effect.new(inputs, outputs)
 }
 
-// Leaves out the effect's own parentheses. In `(a,b) -- (b,a)` they all belong to the types.
-fn words_inside(text: Str) -> List<Str> {
-  words = unicode.words(text)
-  inside = unicode.trim(text).strip_prefix("(")?.strip_suffix(")") else return words
-  if words is [first, .., last] and is_paired(first) and is_paired(last) { return words }
-  unicode.words(inside)
+// An effect's words without its own parentheses, and where the first type with an unpaired one is.
+type Inside { words: List<Str>, first_unpaired: Size? }
+
+// This is the whole rule about parentheses.
+fn read_parentheses(text: Str) -> Inside {
+  claim if result.first_unpaired is some(at) { at < result.words.size }
+  claim if result.first_unpaired is none and not is_set_apart(unicode.words(text)) {
+    every word in result.words { not is_stray(word) }
+  }
+
+  // A pair that stands apart is the effect's own, and the types inside it may have any others.
+  var words = unicode.words(text)
+  if words is ["(", .., ")"] {
+    return Inside { words: words[1..words.size - 1], first_unpaired: none }
+  }
+
+  // Any other pair at the ends is its own too, unless it belongs to types, as in `(a,b) -- (b,a)`.
+  if unicode.trim(text).strip_prefix("(")?.strip_suffix(")") is some(inner) {
+    belongs_to_types = words is [first, .., last] and is_paired(first) and is_paired(last)
+    if not belongs_to_types { words = unicode.words(inner) }
+  }
+
+  // Each type's parentheses then have to pair up.
+  first_unpaired = words.find_where(word => not word.starts_with("'") and not is_paired(word))
+  Inside { words, first_unpaired }
 }
 
 fn is_paired(word: Str) -> Bool { word.count("(") == word.count(")") }
 
-fn parse_inputs<T: Owned>(
-  words: [Str],
-  needs_pairs: Bool,
-  type_named: fn(Str) -> T?,
-) -> List<Item<T>> {
+fn parse_inputs<T: Owned>(words: [Str], type_named: fn(Str) -> T?) -> List<Item<T>> {
   claim if succeeds {
     result.size == words.size and every at, item in result { spells(words[at], item, false) }
   }
@@ -84,13 +102,9 @@ fn parse_inputs<T: Owned>(
     every item in result { can_be_spelled(item) }
   }
 
-  claim if succeeds and needs_pairs {
-    every word in words { not is_stray(word) }
-  }
-
   var items = List<Item<T>>()
   for word in words {
-    items.push(parse_item(word, needs_pairs, type_named))
+    items.push(parse_item(word, type_named))
     if word.starts_with(marked_prefix) { fail NotationError.misplaced_mark(word) }
   }
 
@@ -100,7 +114,6 @@ fn parse_inputs<T: Owned>(
 fn parse_outputs<T: Owned + Equal>(
   words: [Str],
   inputs: [Item<T>],
-  needs_pairs: Bool,
   type_named: fn(Str) -> T?,
 ) -> List<Item<T>> {
   claim if succeeds {
@@ -110,10 +123,6 @@ fn parse_outputs<T: Owned + Equal>(
 
   claim if succeeds {
     every item in result { can_be_spelled(item) }
-  }
-
-  claim if succeeds and needs_pairs {
-    every word in words { not is_stray(word) }
   }
 
   var input_names = Set<Str>()
@@ -127,7 +136,7 @@ fn parse_outputs<T: Owned + Equal>(
 
   var items = List<Item<T>>()
   for word in words {
-    item = parse_item(word, needs_pairs, type_named)
+    item = parse_item(word, type_named)
     if item is :placeholder(name) {
       is_marked = word.starts_with(marked_prefix)
       is_input = input_names.has(name)
@@ -141,15 +150,12 @@ fn parse_outputs<T: Owned + Equal>(
   items
 }
 
-fn parse_item<T: Owned>(word: Str, needs_pairs: Bool, type_named: fn(Str) -> T?) -> Item<T> {
+fn parse_item<T: Owned>(word: Str, type_named: fn(Str) -> T?) -> Item<T> {
   claim if succeeds {
     spells(word, result, word.starts_with("'?")) and can_be_spelled(result)
   }
 
-  claim if succeeds and needs_pairs { not is_stray(word) }
-
   if word == "'" or not word.starts_with("'") {
-    if needs_pairs and not is_paired(word) { fail NotationError.unpaired_parenthesis(word) }
     return :known(type_named(word) else fail NotationError.unknown_type(word))
   }
 
