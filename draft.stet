@@ -3,7 +3,7 @@
 part proofs/clashes, proofs/draft, proofs/settled
 
 import ./slots {
-  Row, Slot, can_turn, differ_only_on_top, fits, is_canonical, match_below, points_back,
+  Row, Slot, can_turn, differ_only_on_top, fits, free_slots, is_canonical, match_below, points_back,
 }
 import ./solver { Cell, Clash, Guess, Solver, some_solution }
 
@@ -72,8 +72,6 @@ pub fn Draft.unrelated(depth_before: Size, depth_after: Size) -> Draft<T> {
 
   draft
 }
-
-fn free_slots<T: Owned>(count: Size) -> List<Slot<T>> { List.filled_by(count, at => :like(at)) }
 
 // Takes one more step, whose slots are its inputs and then its outputs.
 internal fn Draft.run(edit self, slots: [Slot<T>], input_count: Size) fails Misfit<T> {

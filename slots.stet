@@ -4,6 +4,8 @@
 // itself is free to be any type.
 pub type Slot<T: Owned> = known(T) | like(Size)
 
+pub fn free_slots<T: Owned>(count: Size) -> List<Slot<T>> { List.filled_by(count, at => :like(at)) }
+
 // The rest of this file defines terms for claims. They use a Slot as an actual type too, where
 // `like(n)` is one of the endless types that no step mentions.
 

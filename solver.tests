@@ -1,6 +1,6 @@
 fn with_free_cells(count: Size) -> Solver<Text> {
   var solver = Solver<Text>.new()
-  _ = solver.add(List.filled_by(count, at => Slot<Text>.like(at)))
+  _ = solver.add(slots.free_slots<Text>(count))
   solver
 }
 

@@ -3,7 +3,7 @@
 
 part proofs/stacks
 
-import ./slots { Row, Slot, can_turn, fits, points_back }
+import ./slots { Row, Slot, can_turn, fits, free_slots, points_back }
 import ./solver { Cell, Clash, Guess, Solver, is_flat }
 
 // Identifies one stack in a Stacks.
@@ -60,7 +60,7 @@ pub fn Stacks.add_free(edit self, depth: Size) -> Stack {
     }
   }
 
-  cells = @solver.add(List.filled_by(depth, at => :like(at)))
+  cells = @solver.add(free_slots<T>(depth))
   stack = @put_on(empty, cells)
   prove every guess: Guess<T>, row: Row<T> {
     if guess.solves(old @solver.slots) and row.types.size >= depth {
@@ -69,7 +69,7 @@ pub fn Stacks.add_free(edit self, depth: Size) -> Stack {
       }
     }
   } by {
-    longer = (old self).extended(guess, row.top(depth))
+    longer = (old @solver).extended(guess, row.top(depth))
     prove longer.solves(old @solver.slots) and longer.types_of(cells) == row.top(depth)
   }
 

@@ -73,7 +73,7 @@ proof fn inputs_have_clash<T: Owned + Copy + Equal>(
   claim clash.is_between(expected.types, found.types)
 
   types = expected.top(taken.size) + left.top(slots.size - taken.size)
-  longer = draft.extended(guess, types)
+  longer = draft.solver.extended(guess, types)
   extending_keeps(draft, guess, types, cells)
   prove longer.types_of(cells[..taken.size]) == expected.top(taken.size)
   prove longer.types_of(taken) == found.top(taken.size)
@@ -227,7 +227,7 @@ proof fn output_clash_is_exact<T: Owned + Copy + Equal>(
     }
   } by {
     types = before.top(input_count) + found.top(slots.size - input_count)
-    longer = draft.extended(guess, types)
+    longer = draft.solver.extended(guess, types)
     extending_keeps(draft, guess, types, cells)
     prove longer.types_of(cells[..input_count]) == before.top(input_count)
     prove longer.types_of(draft.before[draft.before.size - input_count..])

@@ -9,16 +9,6 @@ spec fn Draft.are_new(self, cells: [Cell], slots: [Slot<T>], input_count: Int) -
     and every at, cell in cells { cell == @solver.slots.size + at }
 }
 
-// Returns a guess that's the same for the draft's cells, and has the given types for the new ones.
-spec fn Draft.extended(self, guess: Guess<T>, types: [Slot<T>]) -> Guess<T> {
-  opaque
-
-  claim every cell in 0..@solver.slots.size { result.type_of(cell) == guess.type_of(cell) }
-  claim every at, kind in types { result.type_of(@solver.slots.size + at) == kind }
-
-  Guess { types: range_list(0, @solver.slots.size).map(cell => guess.type_of(cell)) + types }
-}
-
 proof fn extending_keeps<T: Owned + Copy + Equal>(
   draft: Draft<T>,
   guess: Guess<T>,
@@ -27,10 +17,10 @@ proof fn extending_keeps<T: Owned + Copy + Equal>(
 ) {
   require draft.are_new(cells, types, 0), guess.solves(draft.solver.slots)
 
-  claim draft.extended(guess, types).solves(draft.solver.slots)
-  claim draft.extended(guess, types).types_of(draft.before) == guess.types_of(draft.before)
-  claim draft.extended(guess, types).types_of(draft.after) == guess.types_of(draft.after)
-  claim draft.extended(guess, types).types_of(cells) == types
+  claim draft.solver.extended(guess, types).solves(draft.solver.slots)
+  claim draft.solver.extended(guess, types).types_of(draft.before) == guess.types_of(draft.before)
+  claim draft.solver.extended(guess, types).types_of(draft.after) == guess.types_of(draft.after)
+  claim draft.solver.extended(guess, types).types_of(cells) == types
 }
 
 // What `run` asks of a guess.
@@ -131,7 +121,7 @@ proof fn run_is_complete<T: Owned + Copy + Equal>(
 
   untouched = draft.after.size - input_count
   types = between.top(input_count) + after.top(slots.size - input_count)
-  longer = draft.extended(guess, types)
+  longer = draft.solver.extended(guess, types)
   extending_keeps(draft, guess, types, cells)
   prove longer.types_of(cells[..input_count]) == between.top(input_count)
   prove longer.types_of(draft.after[untouched..]) == between.top(input_count)

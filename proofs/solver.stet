@@ -66,3 +66,13 @@ pub spec fn some_solution<T: Owned + Equal>(slots: [Slot<T>]) -> Guess<T> {
   earlier = some_solution(slots[..slots.size - 1])
   Guess { types: earlier.types + [earlier.fill(last)] }
 }
+
+// Returns a guess that's the same for the solver's cells, and has the given types for new ones.
+internal spec fn Solver.extended(self, guess: Guess<T>, types: [Slot<T>]) -> Guess<T> {
+  opaque
+
+  claim every cell in 0..@slots.size { result.type_of(cell) == guess.type_of(cell) }
+  claim every at, kind in types { result.type_of(@slots.size + at) == kind }
+
+  Guess { types: range_list(0, @slots.size).map(cell => guess.type_of(cell)) + types }
+}

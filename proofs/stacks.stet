@@ -57,16 +57,6 @@ proof fn twins_underneath<T: Owned + Copy + Equal>(
   claim stacks.are_twins(under_first, under_second)
 }
 
-// Returns a guess that's the same for the solver's cells, and has the given types for new ones.
-spec fn Stacks.extended(self, guess: Guess<T>, types: [Slot<T>]) -> Guess<T> {
-  opaque
-
-  claim every cell in 0..@solver.slots.size { result.type_of(cell) == guess.type_of(cell) }
-  claim every at, kind in types { result.type_of(@solver.slots.size + at) == kind }
-
-  Guess { types: range_list(0, @solver.slots.size).map(cell => guess.type_of(cell)) + types }
-}
-
 // `cells` are those that the solver has just added for a step's `slots`.
 proof fn step_can_be_added<T: Owned + Copy + Equal>(
   stacks: Stacks<T>,
@@ -105,7 +95,7 @@ proof fn step_can_be_added<T: Owned + Copy + Equal>(
     }
   } by {
     types = before.top(taken.size) + after.top(slots.size - taken.size)
-    longer = stacks.extended(guess, types)
+    longer = stacks.solver.extended(guess, types)
     prove longer.solves(stacks.solver.slots) and stacks.are_alike(longer, guess)
     prove longer.types_of(cells) == types
     prove longer.types_of(cells[..taken.size]) == longer.types_of(taken)
