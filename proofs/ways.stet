@@ -142,6 +142,7 @@ proof fn measures_are_exact<T: Owned + Copy + Equal>(
 
   claim is_balanced(lines) and is_just_enough(lines, inputs, inputs + rise)
 
+  handovers_cover(lines, handovers)
   no_visit_is_missed(lines, handovers, changes)
   prove every visit: Visit {
     if can_happen(lines, visit) {
@@ -165,14 +166,10 @@ proof fn no_visit_is_missed<T: Owned + Copy + Equal>(
   require every handover in handovers { is_measured(handover, lines, changes) }
 
   claim every visit: Visit {
-    if can_happen(lines, visit) {
-      visit.is_in(changes) and has_ways_from(handovers, lines, visit.place)
-    }
+    if can_happen(lines, visit) { visit.is_in(changes) }
   } by {
     prove every way: Way {
-      if way.ends_with(visit, lines) {
-        visit.is_in(changes) and has_ways_from(handovers, lines, visit.place)
-      }
+      if way.ends_with(visit, lines) { visit.is_in(changes) }
     } by {
       way_is_measured(lines, handovers, changes, way, visit, way.visits.size - 1)
     }
@@ -191,9 +188,10 @@ proof fn way_is_measured<T: Owned + Copy + Equal>(
   require every handover in handovers { is_measured(handover, lines, changes) }
   require way.ends_with(last, lines), 0 <= at < way.visits.size
 
-  claim way.visits[at].is_in(changes) and has_ways_from(handovers, lines, way.visits[at].place)
+  claim way.visits[at].is_in(changes)
 
   if at > 0 {
+    way_is_covered(lines, handovers, way, last, at - 1)
     way_is_measured(lines, handovers, changes, way, last, at - 1)
   }
 }
