@@ -87,7 +87,7 @@ internal fn Draft.run(edit self, slots: [Slot<T>], input_count: Size) fails Misf
     misfit.side is :inputs
       and misfit.clash.position < input_count
       and misfit.clash.expected != misfit.clash.found
-      and (old self).refuses_step(slots, input_count, misfit.clash)
+      and (old self).refuses_inputs(:after, slots, input_count, misfit.clash)
   }
 
   claim every before: Row<T>, after: Row<T> {
@@ -100,7 +100,7 @@ internal fn Draft.run(edit self, slots: [Slot<T>], input_count: Size) fails Misf
   proof run_is_exact(old self, slots, input_count, cells)
   untouched = @after.size - input_count
   @solver.unify(cells[..input_count], @after[untouched..]) catch clash {
-    proof step_clash_is_exact(old self, slots, input_count, cells, clash)
+    proof input_clash_is_exact(old self, :after, slots, input_count, cells, clash)
     fail Misfit { side: :inputs, clash }
   }
 
@@ -130,7 +130,7 @@ internal fn Draft.agree_with(edit self, slots: [Slot<T>], input_count: Size) fai
   proof agreement_is_exact(old self, slots, input_count, cells)
   untouched = @before.size - input_count
   @solver.unify(cells[..input_count], @before[untouched..]) catch clash {
-    proof input_clash_is_exact(old self, slots, input_count, cells, clash)
+    proof input_clash_is_exact(old self, :before, slots, input_count, cells, clash)
     fail Misfit { side: :inputs, clash }
   }
 
@@ -165,32 +165,31 @@ pub spec fn Draft.allows(self, before: Row<T>, after: Row<T>) -> Bool {
   any guess: Guess<T> { @shows(guess, before, after) }
 }
 
-// Whether a stack that the steps so far can leave matches one that the next step can take, up to
-// the clash, and all such stacks have the clash's types.
-pub spec fn Draft.refuses_step(self, slots: [Slot<T>], input_count: Int, clash: Clash<T>) -> Bool {
-  (any before: Row<T>, found: Row<T>, expected: Row<T>, left: Row<T> {
-    @allows(before, found)
-      and can_turn(slots, input_count, expected, left)
-      and match_below(expected.types, found.types, clash.position)
-  })
-    and every before: Row<T>, found: Row<T>, expected: Row<T>, left: Row<T> {
-      if @allows(before, found)
-          and can_turn(slots, input_count, expected, left)
-          and match_below(expected.types, found.types, clash.position) {
-        clash.is_between(expected.types, found.types)
-      }
-    }
+// Which of a draft's stacks some inputs are taken from. A branch takes them from the one before,
+// and the next step from the one after.
+spec type Source = before | after
+
+// The same as `allows`, where `found` is the source's stack and `other` is the other one.
+spec fn Draft.can_give(self, source: Source, found: Row<T>, other: Row<T>) -> Bool {
+  if source is :before { @allows(found, other) } else { @allows(other, found) }
 }
 
-// The same, of a stack that the draft can start with, and one that a branch can take.
-spec fn Draft.refuses_inputs(self, slots: [Slot<T>], input_count: Int, clash: Clash<T>) -> Bool {
-  (any found: Row<T>, after: Row<T>, expected: Row<T>, left: Row<T> {
-    @allows(found, after)
+// Whether a stack that the source can be matches one that a step can take, up to the clash, and all
+// such stacks have the clash's types.
+spec fn Draft.refuses_inputs(
+  self,
+  source: Source,
+  slots: [Slot<T>],
+  input_count: Int,
+  clash: Clash<T>,
+) -> Bool {
+  (any found: Row<T>, other: Row<T>, expected: Row<T>, left: Row<T> {
+    @can_give(source, found, other)
       and can_turn(slots, input_count, expected, left)
       and match_below(expected.types, found.types, clash.position)
   })
-    and every found: Row<T>, after: Row<T>, expected: Row<T>, left: Row<T> {
-      if @allows(found, after)
+    and every found: Row<T>, other: Row<T>, expected: Row<T>, left: Row<T> {
+      if @can_give(source, found, other)
           and can_turn(slots, input_count, expected, left)
           and match_below(expected.types, found.types, clash.position) {
         clash.is_between(expected.types, found.types)
@@ -221,7 +220,7 @@ pub spec fn Draft.refuses_branch(
   misfit: Misfit<T>,
 ) -> Bool {
   match misfit.side {
-    :inputs => @refuses_inputs(slots, input_count, misfit.clash)
+    :inputs => @refuses_inputs(:before, slots, input_count, misfit.clash)
     :outputs => @refuses_outputs(slots, input_count, misfit.clash)
   }
 }

@@ -79,76 +79,40 @@ proof fn inputs_have_clash<T: Owned + Copy + Equal>(
   prove longer.types_of(taken) == found.top(taken.size)
 }
 
-proof fn step_clash_is_exact<T: Owned + Copy + Equal>(
+proof fn input_clash_is_exact<T: Owned + Copy + Equal>(
   draft: Draft<T>,
+  source: Source,
   slots: [Slot<T>],
   input_count: Int,
   cells: [Cell],
   clash: Clash<T>,
 ) {
-  require draft.are_new(cells, slots, input_count), clash.position < input_count <= draft.after.size
-  require draft.inputs_clash(slots, cells, draft.after[draft.after.size - input_count..], clash)
+  spec given = if source is :before { draft.before } else { draft.after }
 
-  claim draft.refuses_step(slots, input_count, clash)
+  require draft.are_new(cells, slots, input_count), clash.position < input_count <= given.size
+  require draft.inputs_clash(slots, cells, given[given.size - input_count..], clash)
 
-  taken = draft.after[draft.after.size - input_count..]
+  claim draft.refuses_inputs(source, slots, input_count, clash)
+
+  taken = given[given.size - input_count..]
   prove every guess: Guess<T> {
     if draft.admits(guess, slots, cells) and guess.reaches(clash, cells[..taken.size], taken) {
-      any before: Row<T>, found: Row<T>, expected: Row<T>, left: Row<T> {
-        draft.allows(before, found)
+      any found: Row<T>, other: Row<T>, expected: Row<T>, left: Row<T> {
+        draft.can_give(source, found, other)
           and can_turn(slots, input_count, expected, left)
           and match_below(expected.types, found.types, clash.position)
       }
     }
   } by {
     before = Row { types: guess.types_of(draft.before) }
-    found = Row { types: guess.types_of(draft.after) }
-    prove draft.shows(guess, before, found) and draft.allows(before, found)
-    inputs_reach_clash(slots, cells, taken, clash, guess, found)
-  }
-
-  prove every guess: Guess<T>, before: Row<T>, found: Row<T>, expected: Row<T>, left: Row<T> {
-    if draft.shows(guess, before, found)
-        and can_turn(slots, input_count, expected, left)
-        and match_below(expected.types, found.types, clash.position) {
-      clash.is_between(expected.types, found.types)
-    }
-  } by {
-    inputs_have_clash(draft, slots, cells, taken, clash, guess, found, expected, left)
-  }
-}
-
-proof fn input_clash_is_exact<T: Owned + Copy + Equal>(
-  draft: Draft<T>,
-  slots: [Slot<T>],
-  input_count: Int,
-  cells: [Cell],
-  clash: Clash<T>,
-) {
-  require draft.are_new(cells, slots, input_count),
-    clash.position < input_count <= draft.before.size
-  require draft.inputs_clash(slots, cells, draft.before[draft.before.size - input_count..], clash)
-
-  claim draft.refuses_inputs(slots, input_count, clash)
-
-  taken = draft.before[draft.before.size - input_count..]
-  prove every guess: Guess<T> {
-    if draft.admits(guess, slots, cells) and guess.reaches(clash, cells[..taken.size], taken) {
-      any found: Row<T>, after: Row<T>, expected: Row<T>, left: Row<T> {
-        draft.allows(found, after)
-          and can_turn(slots, input_count, expected, left)
-          and match_below(expected.types, found.types, clash.position)
-      }
-    }
-  } by {
-    found = Row { types: guess.types_of(draft.before) }
     after = Row { types: guess.types_of(draft.after) }
-    prove draft.shows(guess, found, after) and draft.allows(found, after)
-    inputs_reach_clash(slots, cells, taken, clash, guess, found)
+    prove draft.shows(guess, before, after) and draft.allows(before, after)
+    inputs_reach_clash(slots, cells, taken, clash, guess, Row { types: guess.types_of(given) })
   }
 
-  prove every guess: Guess<T>, found: Row<T>, after: Row<T>, expected: Row<T>, left: Row<T> {
-    if draft.shows(guess, found, after)
+  prove every guess: Guess<T>, found: Row<T>, other: Row<T>, expected: Row<T>, left: Row<T> {
+    (before, after) = if source is :before { (found, other) } else { (other, found) }
+    if draft.shows(guess, before, after)
         and can_turn(slots, input_count, expected, left)
         and match_below(expected.types, found.types, clash.position) {
       clash.is_between(expected.types, found.types)
