@@ -212,7 +212,7 @@ About routines:
 - `check_routine` always ends, and no index is ever out of range.
 
 ## Where the proofs stop
-- The code is generic, but each proof is checked with a plain variant or Int in place of your type. That no index is out of range is proved with Int, in proved.stet, and your build still tests any index that it can't show is safe. The proofs about `Effect.parse` are checked with this project's lookup functions, and not with yours.
+- The code is generic, but each proof is checked with a plain variant or Int in place of your type. That no index is out of range is proved with Int, Text and a plain variant, in proved.stet, and your build still tests any index that it can't show is safe. The proofs about `Effect.parse` are checked with this project's lookup functions, and not with yours.
 - Your type's `==` has to be a true equality, and nothing checks that. A float's NaN doesn't equal itself, and an `equals` of your own might let `any` equal two types that differ. With either, how steps are grouped can decide whether they're accepted. Use a placeholder for any type.
 - Each step is taken at its word. Nothing checks that your operation does what its effect says.
 - The proofs are about values, and not about text. Those about `Effect.parse` start once the text is split into words, and those about printing stop once the names are chosen. Equal effects may print differently.
