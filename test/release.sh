@@ -4,50 +4,39 @@
 set -eu
 
 package=$(cd "$(dirname "$0")/.." && pwd)
-work=$(mktemp -d)
-trap 'rm -rf "$work"' EXIT
-status=0
+. "$package/test/caller.sh"
 
-stet new "$work/app" tool empty > /dev/null
-cd "$work/app"
-stet add "$package" local/stackeffects > "$work/log" 2>&1 || { cat "$work/log"; exit 1; }
+examples_left=$(grep -c '^```stet$' "$package/README.md")
 
-# Releases src/main.stet. The arguments are what to call it, and then each line that it must print.
-expect_release() {
-  about=$1
+# Releases the program under one of README.md's headings. The other arguments are the lines that it
+# must print, which its comments must show too.
+expect_example() {
+  heading=$1
   shift
-  if ! { stet release && out/main > "$work/printed"; } > "$work/log" 2>&1; then
-    echo "FAILED: $about"
-    cat "$work/log"
-    status=1
-  elif ! printf '%s\n' "$@" | diff - "$work/printed"; then
-    echo "FAILED: $about printed the wrong lines"
-    status=1
-  fi
+  sed -n "/^#* $heading\$/,/^\`\`\`\$/p" "$package/README.md" |
+    sed '1,/^```stet$/d; $d' > src/main.stet
+  expect_release "the example under \"$heading\"" "$@"
+  sed -n 's|.*// ||p' src/main.stet | diff - "$work/printed" ||
+    complain "the example under \"$heading\" doesn't print what it shows"
+  examples_left=$((examples_left - 1))
 }
 
-# Prints the first program under one of README.md's headings.
-readme_example() {
-  sed -n "/^#* $1\$/,/^\`\`\`\$/p" "$package/README.md" | sed '1,/^```stet$/d; $d'
-}
+expect_example "stackeffects" \
+  "( number -- number ) reaches 2" \
+  "( number -- number )" \
+  "( number -- number )" \
+  "times (step 2) needs number at stack position 1, but finds flag"
 
-readme_example "Checking a routine" > src/main.stet
-expect_release "README.md's routine" \
+expect_example "A loop that takes a flag" \
+  "( number flag -- number )" \
+  "test (step 1) needs flag at stack position 0, but finds number"
+
+expect_example "Checking a routine" \
   "( number -- number )" \
   "[number, flag]" \
   "dup (line 0) needs 1 item, but finds 0"
 
-readme_example "A loop that takes a flag" > src/main.stet
-expect_release "README.md's loop" \
-  "( number flag -- number )" \
-  "test (step 1) needs flag at stack position 0, but finds number"
-
-# Every example runs as shown: its comments are the lines that it prints.
-for number in $(seq "$(grep -c '^```stet$' "$package/README.md")"); do
-  awk -v wanted="$number" '/^```/ { inside = /stet/ && ++seen == wanted; next } inside' \
-    "$package/README.md" > src/main.stet
-  expect_release "README.md's example $number" "$(sed -n 's|.*// ||p' src/main.stet)"
-done
+[ "$examples_left" = 0 ] || complain "README.md has an example that isn't run here"
 
 # demo/main.tests checks what the demo prints inside the package.
 sed 's|^import stackeffects|import local/stackeffects|' "$package/demo/main.stet" > src/main.stet
@@ -93,13 +82,6 @@ expect_two_pushes "type Kind = Set<Int>" "Set.of([1, 2])"
 expect_two_pushes "type Kind = F64" "1.5"
 expect_two_pushes "type Kind = number | quotation(stackeffects.Effect<Kind>)" \
   ":quotation(stackeffects.Effect.new([], [:known(:number)]))"
-
-# The arguments are the declaration of a type Kind, and an expression for one that's made from n.
-expect_every_call() {
-  cp "$package/test/every_call.stet.in" src/main.stet
-  printf '\n%s\n\nfn nth(n: Int) -> Kind { %s }\n' "$1" "$2" >> src/main.stet
-  expect_release "every call, with $1" done
-}
 
 expect_every_call "type Kind = Int" "n"
 expect_every_call "type Kind = Text" '"t{n}"'
