@@ -1,8 +1,11 @@
 # stackeffects
 
-A Stet package that checks that the steps of a stack program fit together, as in a calculator, a bytecode or a stream of drawing commands. You describe each step by the items that it takes and leaves, with your own types and placeholders for any type. It composes steps, merges branches, and checks loops and flat routines with jumps in them. It reports the inputs needed, the outputs left and the greatest depth reached.
+This Stet package checks that the steps of a stack program fit together, before you run them. It's for authors of calculators, bytecode tools and streams of drawing commands.
 
-Add it to your program with `stet add PATH_TO_THIS_FOLDER local/stackeffects`.
+You describe each step by its *effect*: the items that it takes from the stack, and those that it leaves. The package works out the effect of a sequence, a choice, a loop or a routine with jumps in it. That tells you the inputs needed, the outputs left and the greatest depth reached. If a step doesn't fit, you're told which one, and why.
+
+## Getting started
+Add the package to your program with `stet add PATH_TO_THIS_FOLDER local/stackeffects`. This program describes four steps, and combines them in a sequence, a choice and a loop. Its comments show what it prints.
 
 ```stet
 import local/stackeffects { Effect, compose, merge, repeat }
@@ -29,48 +32,52 @@ fn main() {
 [demo/main.stet](demo/main.stet) is a longer example, with an `if`, a `while` and a routine.
 
 ## Describing a step
-A type is any value of yours that can be copied and compared, such as a variant or a Text. Two types match if they're equal. A placeholder stands for a whole type, and for the same one throughout its own effect. Items are listed from the bottom of the stack to the top.
+Write a step's inputs, then `--`, and then its outputs, each from the bottom of the stack to the top. So `number number -- flag` takes two numbers and leaves a flag. You may put parentheses around the whole effect.
 
-Your program can be released with any such type, including a set, a float, a record with its own `equals` or a variant that holds an effect. You don't have to trust the package or write any proofs.
+A word that starts with `'` is a *placeholder*. It stands for any one whole type, and for the same one throughout its own effect. So `'a -- 'a 'a` takes an item of any type, and leaves two of that type.
 
-There's one limit. If your program has a `claim` of its own, about anything, its release proves many of the package's claims again for your type. That works for Int, Text and a plain variant. It can fail if two values can be equal without being identical, as with the four above. Then keep your types in a list with no two equal, and give the package each one's index, in an `Effect<Int>`.
-
-An output whose placeholder no input has, such as a null, fits whichever type is needed of it. That's one type, whichever way a routine goes on from it, so one way can't use it as a number and another as a flag. In the notation, you mark it with a `?` each time that it appears, as in `( -- '?a )`, and it's printed that way too. The mark isn't part of the name. `Effect.parse` refuses a slip such as `'item -- 'itme` with `:missing_mark("'itme")`, and a mark on any other placeholder with `:misplaced_mark`.
-
-`Effect.new` has no marks, and doesn't make this check. So take care over the names that you give it, since a misspelled output there fits any type.
-
-The notation's outer parentheses are optional. A type has to have as many `(` as `)`, so `( a -- b` is refused with `:unpaired_parenthesis("(")`, whatever your lookup would say. Write any other type inside a pair that stands apart, as in `( (0,1] -- [0,1) )`, where that isn't checked. Without it, `(0,1] -- [0,1)` can't be told from `(a -- b)`, and has the types `0,1]` and `[0,1`.
+Any other word names a type, which `Effect.parse` looks up with a function that you give it. A type is any value of yours that can be copied and compared, such as a variant or a Text. Two types match if they're equal. Read [the limits](#limits) before you choose anything more unusual.
 
 | Call | What it does |
 |-|-|
-| `Effect.new(inputs, outputs)` | Makes an effect from lists of `:known(your_type)` and `:placeholder("name")`. |
-| `Effect.parse(text, type_named)` | Reads `"'a 'a flag -- 'a"`. Your function looks up each word that doesn't start with `'`. It fails with a `NotationError`. |
+| `Effect.parse(text, type_named)` | Reads an effect such as `"'a 'a flag -- 'a"`, or fails with a `NotationError`. |
+| `Effect.new(inputs, outputs)` | Makes an effect from lists of `:known(your_type)` and `:placeholder("name")`, with any names. |
 | `effect.named(name)` | Makes a `Step`, which has a name for failures to give. |
-| `effect.inputs()`, `effect.outputs()` | List the items, with placeholders renamed a, b, c and so on. |
+| `effect.inputs()`, `effect.outputs()` | List the items, with placeholders renamed to the letters a, b, c and so on. |
 | `effect.input_count()`, `output_count()`, `depth_change()` | Count them. `input_count()` is the depth that the stack needs. |
-| `effect.greatest_depth()` | The most items that are ever on a stack that starts with just the inputs. |
+| `effect.greatest_depth()` | Gives the most items that are ever on a stack that starts with just the inputs. |
 | `a == b` | Compares the items and the greatest depths, and ignores placeholder names. |
-| `"{effect}"` | Prints `( 'item 'item flag -- 'item )`, with your names, if your type can be printed. Its items read back if each type prints as one word that isn't `--` and doesn't start with `'`. Its greatest depth doesn't. |
+| `"{effect}"` | [Prints it](#printing-an-effect), as in `( 'item 'item flag -- 'item )`, if your type can be printed. |
 
-**A printed effect doesn't keep its greatest depth.** One that's read back is only as deep as its inputs or its outputs, so `square` above reaches 2, but reads back as reaching 1. If you size a stack from saved text, save `greatest_depth()` too.
+### An output that fits any type
+An output whose placeholder no input has, such as a null, fits whichever type is needed of it. That's one type, whichever way a routine goes on from it, so one way can't use it as a number and another as a flag.
 
-An effect can't be the key of a Map or a Set, and nor can a `Step` or a `Line`. Use `(effect.inputs(), effect.outputs(), effect.greatest_depth())`, which is equal just when the effects are.
+Mark such an output with a `?` each time that it appears, as in `-- '?a`. It's printed that way too, though the mark isn't part of its name. `Effect.parse` refuses a slip such as `'item -- 'itme` with `:missing_mark("'itme")`, and a mark on any other placeholder with `:misplaced_mark`.
+
+`Effect.new` has no marks, and doesn't make this check. So take care over the names that you give it, since a misspelled output there fits any type.
+
+### A type with parentheses in its name
+A type has to have as many `(` as `)`, so `( a -- b` is refused with `:unpaired_parenthesis("(")`, whatever your lookup would say. That isn't checked if the effect's first word is just `(` and its last is just `)`, so write any other type as in `( (0,1] -- [0,1) )`. Without that pair, `(0,1] -- [0,1)` can't be told from `(a -- b)`, and has the types `0,1]` and `[0,1`.
 
 ## Combining steps
+Each of these calls gives an effect, which you can name and use as a step in another.
+
 | Call | The effect of | Fails with |
 |-|-|-|
 | `compose(steps)` | the steps in order | `Mismatch` |
 | `merge(branches)` | any one of the branches | `Mismatch`, `Unbalanced`, `NoBranches` |
 | `repeat(body)` | the body any number of times, including none | `Mismatch`, `Unbalanced` |
 
-Neither `merge` nor `repeat` takes a condition by itself. For a choice, put a step such as `flag --` before it. A loop needs one on every pass, as the next section shows. A loop that runs at least once is its body, followed by `repeat` of that body. The routine `top:, body, branch top` also runs its body at least once, but it has the effect of `repeat(body)` alone, since both ways into `top` have to bring the same types. With a body of `( 'a -- number )`, that routine needs a `number`, where the body followed by `repeat` takes any type.
+Branches have to change the depth by the same amount, and agree on their types. A loop's body has to leave the depth and the types that it found, so a loop of `'a 'b -- 'b 'a` needs two items of one type.
 
-- A `Mismatch` has the `step`'s name, its `index` in the list, the stack `position` (0 is the top), and the `expected` and `found` types. Its `side` says whether that's among the step's `:inputs`, or in the stack that it leaves (`:outputs`).
-- `Unbalanced` has the `step`, its `index`, and the `expected` and `found` change in depth.
+- A `Mismatch` is about the first step that doesn't fit. It has the `step`'s name, its `index` in the list, the deepest stack `position` that can't fit (0 is the top), and the `expected` and `found` types. Its `side` is `:inputs`, or if the step's inputs fit, `:outputs` for the stack that it leaves.
+- An `Unbalanced` is about the first branch whose change in depth isn't that of branch 0, or a loop's body whose change isn't 0. It has the `step`, its `index`, and the `expected` and `found` change.
+
+Neither `merge` nor `repeat` takes a condition by itself. For a choice, put a step such as `flag --` before it. A loop needs one on every pass, as the next section shows.
 
 Each call takes time in near proportion to the size of its steps and its result, however deep the stack gets, and `compose` checks a million in under a second. So give it a whole list, and not one more step at a time.
 
-## A loop that takes a flag
+### A loop that takes a flag
 The loop's test runs before the first pass, and again after each one. So put it before the loop, and also after the body in what you repeat. The body then has to make the next flag.
 
 ```stet
@@ -97,6 +104,9 @@ fn main() {
   _ = while_loop(condition, forgetful) catch e { Console.print("{e}") }
 }
 ```
+
+### A loop that runs at least once
+Such a loop is its body, followed by `repeat` of that body. The routine `top:, body, branch top` also runs its body at least once, but it has the effect of `repeat(body)` alone, since both ways into `top` have to bring the same types. With a body of `( 'a -- number )`, that routine needs a `number`, where the body followed by `repeat` takes any type.
 
 ## Checking a routine
 `check_routine(lines)` takes bytecode as it is: a flat list of lines, which are numbered from 0. It starts at line 0.
@@ -151,7 +161,7 @@ Labels are checked first, then all depths, and then types. Each failure has a ty
 
 | Failure | What it has |
 |-|-|
-| `DuplicateLabel`, `UndefinedLabel` | The `label`, and the earliest `line` that defines one again or names one that's missing. |
+| `DuplicateLabel`, `UndefinedLabel` | The `label`, and the earliest `line` that defines one again or names one that's missing. In a branch, it's the first such name. |
 | `Underflow` | The `step`, its `line`, and how many items are `needed` and `available`, from a start with `max_inputs`. |
 | `DepthConflict` | Where two ways meet (`at` is `:label(name)` or `:end`), the `line` that handed over the later stack, and the `expected` and `found` change in depth since the start. |
 | `Mismatch` | The same as from `compose`, with the step's line as its `index`. |
@@ -159,10 +169,14 @@ Labels are checked first, then all depths, and then types. Each failure has a ty
 
 A check takes time in near proportion to the routine's size, however deep the stack is at its labels, and a million lines take under a second. `stack_before` costs about as much as that stack and the effect are long.
 
-## Names in a printed effect
-An effect that you wrote prints with your names for its placeholders. They change nothing else: `inputs()` and `outputs()` have letters, and `==` ignores names.
+## Printing an effect
+What's printed reads back with the same items, so long as each of your types prints as one word that isn't `--` and doesn't start with `'`.
 
-In the result of `compose`, `merge` or `repeat`, a placeholder is named for the deepest input that has it, by the first step in your list to take that item. One that no input has keeps its letter. A routine's effect has letters, to go with the stacks that are reported for its lines. Any of these passes its names on when it's used as a step.
+**A printed effect doesn't keep its greatest depth.** One that's read back is only as deep as its inputs or its outputs, so `square` in the first example reaches 2, but reads back as reaching 1. If you size a stack from saved text, save `greatest_depth()` too.
+
+An effect that you wrote prints with your names for its placeholders. They change nothing else: `inputs()` and `outputs()` have letters, and `==` ignores names, so equal effects may print differently.
+
+In the result of `compose`, `merge` or `repeat`, a placeholder is named for the deepest input that has it, by the first step in your list to take that item. One that no input has keeps its letter. A routine's effect has letters, to go with the stacks that are reported for its lines. Any of these passes its names on when it's used as a step, and how you group a composition's steps doesn't change what's printed.
 
 Here `swap` is `'below 'top -- 'top 'below`, `dup` is `'item -- 'item 'item`, `drop` is `'junk --`, and `null` is `-- '?nothing`.
 
@@ -174,58 +188,44 @@ Here `swap` is `'below 'top -- 'top 'below`, `dup` is `'item -- 'item 'item`, `d
 | `repeat(swap)` | `( 'below 'below -- 'below 'below )` |
 | `compose([drop, drop])` | `( 'junk 'junk_2 -- )` |
 
-What's printed has to read back with the same items, so there are two exceptions.
+Since the text has to read back, there are two exceptions.
 - If different placeholders would have one name, the leftmost that was given it keeps it, and the others add `_2`, `_3` and so on. That goes for a letter that one of your names has taken, too. The number goes before any `'` that end the name, as in `( 'x' 'x_2' -- )`.
 - A name from `Effect.new` that the notation can't spell, such as `"two words"`, is printed as the placeholder's letter.
 
-## What's proved
-An effect *allows* the stacks, before and after, that you get by choosing a type for each of its placeholders. Steps *can run* if some such choice makes them fit. So an output such as the one in `( -- '?a )` counts as having whichever type is needed.
+## Limits
+- **Each step is taken at its word.** Nothing checks that your operation does what its effect says.
+- **Your type's `==` has to be a true equality,** and nothing checks that. A float's NaN doesn't equal itself, and an `equals` of your own might let `any` equal two types that differ. With either, how steps are grouped can decide whether they're accepted. Use a placeholder for any type.
+- **An effect can't be the key of a Map or a Set,** and nor can a `Step` or a `Line`. Use `(effect.inputs(), effect.outputs(), effect.greatest_depth())`, which is equal just when the effects are.
+- **A program with a `claim` of its own has fewer types to choose from.** Without one, it can be released with any type, including a set, a float, a record with its own `equals` or a variant that holds an effect, and you don't have to trust the package or write any proofs. With a claim about anything, its release proves many of the package's claims again for your type. That works for Int, Text and a plain variant. It can fail if two values can be equal without being identical, as with those four. Then keep your types in a list with no two equal, and give the package each one's index, in an `Effect<Int>`.
+- **A depth can't pass 2^56.** That's checked at run time, and panics.
 
-- `compose` accepts just the steps that can run one after another, and its result allows exactly the stacks that they can take and leave.
-- With the inputs that it reports, the stack never runs out and never passes the greatest depth, even in the middle of a step that was made of several. Neither number is larger than it has to be.
-- Composition is associative. Replacing any stretch of steps with its composition gives an equal effect, or both are refused.
-- `inputs()` and `outputs()` describe exactly the stacks that an effect allows, and name its placeholders in order, each with a name of its own. From `Effect.new`, they're the items that you gave, apart from those names.
-- Two effects from `Effect.new` are equal exactly when they differ only in placeholder names. Any two effects are equal exactly when their `inputs()`, `outputs()` and greatest depths are.
-- `merge` only accepts branches that change the depth equally, and its result allows exactly what all of them do. It has enough inputs and room for each.
-- `repeat` allows exactly the stacks that every number of passes, including none, can take and leave. Those are the ones that the body can leave with the types that it found.
-- If `repeat` accepts a body, `compose` accepts any number of copies of it. One or more need just the loop's inputs, and reach just its greatest depth.
-- A mismatch from those three calls gives a step's name and index, and two different types. From `compose`, it's the first step that can't run, and from `merge`, the first branch that can't agree with those before it.
-- That mismatch's position is the deepest one on its side that can't fit. Whenever the items under it fit, the two types there are its `expected` and `found`, in that order. Its side is `:outputs` only if the step can take its inputs.
-- An `Unbalanced` gives the first branch whose change in depth isn't that of branch 0, or a loop's body whose change isn't 0, with its name and both changes.
-- Those three calls always end, and no index is ever out of range. A depth is checked at run time, and panics if it passes 2^56.
-- In an effect that `Effect.parse` accepts, every output was written as a type, or has the type of an input that was written with the very same word, or was marked and shares its placeholder with no input. And each word that it reads as a type has as many `(` as `)`, unless the outer pair stands apart.
+## What's proved and what's only tested
+It's proved that steps and routines are accepted just when they fit together, and that the inputs, outputs and greatest depth that you get are exact. It's also proved that composition is associative, that placeholder names don't affect equality, and that no index is out of range. Most of reading and printing text is only tested, and so are speed, releasing a caller's program, and which failure a routine with several faults gets.
 
-About the names that are chosen for printing. That the printed text reads back is only tested.
-- An effect from `Effect.parse` has the names that you wrote. So does one from `Effect.new`, if the notation can spell them all.
-- However an effect was made, a placeholder has one name throughout it, and no two share a name.
-- In the result of `compose`, `merge` or `repeat`, a placeholder that an input has gets its name from the first step to take the deepest such input. That name is used unless the notation can't spell it, or a placeholder to its left was given it too.
+### Proved
+An effect *allows* the stacks, before and after, that you get by choosing a type for each of its placeholders. Steps *fit* if some such choice lets them run. So an output such as the one in `-- '?a` counts as having whichever type is needed.
 
-About routines:
-- Whichever way an accepted routine goes, each line finds the stack that's reported for it. Some choice of types fits all of those ways at once, and the report allows exactly the choices that do.
-- The report's `inputs()`, its effect's `outputs()` and `stack_before` list exactly what the report allows. A placeholder has one name in all three, and no two share a name.
-- A line has a stack, and the routine has an effect, just if some way reaches that line or the end.
-- On every way, including those that abort or never end, the stack never runs out and never passes the greatest depth. Neither number is larger than it has to be, and the inputs are within your limit.
-- A routine with good labels is never refused if you could give each line, and the end, one stack that works for every way there, from a start within your limit.
-- A routine that spells out a sequence, a choice or a loop has an effect that's `==` to the one from `compose`, `merge` or `repeat`, or both are refused. That's for any list of steps; for a branch to any number of labels, each followed by one step and a return; and for `top:, branch out, body, jump top, out:` with one step as its body.
-- A bad label is always refused first, with its name and the earliest such line, and in a branch, the first such name. Types are only blamed if all the depths are right.
-- An `Underflow` or a `DepthConflict` has numbers that real ways bring to the line or the junction that it names.
-- `check_routine` always ends, and no index is ever out of range.
+- **Effects.** `inputs()` and `outputs()` describe exactly the stacks that an effect allows. From `Effect.new`, they're the items that you gave, apart from their names. Two effects are equal exactly when those lists and their greatest depths are.
+- **Sequences.** `compose` accepts just the steps that fit, and allows exactly the stacks that they can take and leave. Replacing any stretch of steps with its composition gives an equal effect, or both are refused.
+- **Choices and loops.** `merge` allows exactly what all of its branches do, and `repeat` exactly what every number of passes does, including none. Each fails only if that's nothing, or there are no branches. If `repeat` accepts a body, `compose` accepts any number of copies of it.
+- **Routines.** Whichever way an accepted routine goes, each line finds the stack that's reported for it, and the report rules out no types that would work. A line has a stack, and the routine has an effect, just if some way gets there. A routine with good labels is never refused if you could give each line, and the end, one stack that works for every way there, from a start within your limit.
+- **Routines agree with the other calls.** A routine that writes out a sequence, a choice or a loop has the effect that `compose`, `merge` or `repeat` gives, or both are refused. That's for any list of steps; for a branch to any number of labels, each followed by one step and a return; and for `top:, branch out, body, jump top, out:` with one step as its body.
+- **Depths.** With the inputs that are reported, the stack never runs out and never passes the greatest depth, even in the middle of a combined step, or on a way that aborts or never ends. Neither number is larger than it has to be.
+- **Failures.** A `Mismatch` or an `Unbalanced` from `compose`, `merge` or `repeat` has the step, the position, and the types or numbers that "Combining steps" describes. In a routine, the earliest bad label is refused first, and types are only blamed if all the depths are right. An `Underflow` or a `DepthConflict` has numbers that real ways bring to the place that it names.
+- **Reading.** In an effect that `Effect.parse` accepts, every output was written as a type, has the type of an input with the very same word, or was marked and shares its placeholder with no input. Each word that's read as a type has as many `(` as `)`, unless the outer pair stands apart.
+- **Names.** Each placeholder gets one name for printing, and no two share one. A written effect gets your names, if the notation can spell them all. In a combined effect, a placeholder that an input has gets the name that "Printing an effect" describes, apart from its two exceptions.
+- **Finishing.** `compose`, `merge`, `repeat` and `check_routine` always end, and no index in the package is ever out of range.
 
-## Where the proofs stop
-- The code is generic, but each proof is checked with a plain variant or Int in place of your type. That no index is out of range is proved with Int, Text and a plain variant, in proved.stet, and your build still tests any index that it can't show is safe. The proofs about `Effect.parse` are checked with this project's lookup functions, and not with yours.
-- Your type's `==` has to be a true equality, and nothing checks that. A float's NaN doesn't equal itself, and an `equals` of your own might let `any` equal two types that differ. With either, how steps are grouped can decide whether they're accepted. Use a placeholder for any type.
-- Each step is taken at its word. Nothing checks that your operation does what its effect says.
-- The proofs are about values, and not about text. Those about `Effect.parse` start once the text is split into words, and those about printing stop once the names are chosen. Equal effects may print differently.
-- `check_routine` panics if a line is taken before it's reached, or if ways disagree anywhere but at a label or the end. Only a bug of its own could cause either, and that they never happen is only tested.
+The code is generic, but the proofs are checked with Int, Text and a plain variant in place of your type, and with this project's lookup functions in place of yours. Those that compare several calls, such as associativity, are checked with Int alone. Your build still tests any index that it can't show is safe.
 
-The files in terms/, and slots.stet, define the claims' terms, and laws.stet has the claims that compare several calls.
+The claims are on the functions that they're about, and those that compare several calls are in laws.stet. Their terms are defined in terms/ and slots.stet. proved.stet has the indexes proved.
 
-## What's only tested
-- The rest of reading the notation: splitting it into words, finding the outer pair, looking up types, which names it can spell, that a good effect is accepted, and which failure a bad one gets. tests/marks.tests compares `Effect.parse` with a plain reader, on every short effect that seven words can make.
-- For routines: which failure in depths or types is met first, the fields of a `Mismatch` or a `TypeConflict`, which letters a line's own placeholders get, and other ways to spell a choice or a loop.
-- The rest of printing: which letter or suffix is used, that the search for a free suffix ends, putting the chosen names and the marks into the text, that what's printed reads back, and the wording of failures.
-- That a routine's effect prints with the letters of its stacks, and that grouping a composition's steps doesn't change its text.
-- That a separate program can be released. test/release.sh releases and runs this page's examples, the demo, and a program that makes every call, with each of 14 types. slow/release_with_claims.sh, which you run by hand, does that for a caller that has a claim.
-- Speed. tests/cost.tests puts many small steps beside a deep one, and many labels on a deep stack. The scripts in test/ check the answers for programs of up to a million steps or lines. They'd notice if a step or a label cost as much as the stack is deep, but not a small slowdown.
+### Only tested
+- **The rest of reading.** That's splitting the text into words, finding the outer pair, looking up types, which names can be spelled, that a good effect is accepted, and which failure a bad one gets.
+- **The rest of printing.** That's which letter or suffix is used, that the search for a free suffix ends, putting the names and marks into the text, that it reads back, that grouping doesn't change it, and the wording of failures.
+- **The rest of routines.** That's which failure in depths or types is met first, the fields of a `Mismatch` or a `TypeConflict`, which letters a line's own placeholders get, that the effect prints with the letters of the stacks, and other ways to write out a choice or a loop.
+- **That `check_routine` has no bug that makes it panic.** It would if a line were taken before it's reached, or if ways disagreed anywhere but at a label or the end.
+- **Releases.** test/release.sh releases and runs this page's examples, the demo, and a program that makes every call, with each of 14 types. slow/release_with_claims.sh, which you run by hand, releases that last program with a claim of its own, for Int, Text and a plain variant.
+- **Speed.** tests/cost.tests and the scripts in test/ check programs of up to a million steps or lines. They'd notice if a step or a label cost as much as the stack is deep, but not a small slowdown.
 
-In case a claim says the wrong thing, the answers of `compose`, `merge` and `repeat`, and how they print, are also compared with a plain checker. It's given every pair of small steps, generated programs, and nested ones whose steps are the results of other calls. `check_routine` has a plain checker too, which is given every routine of up to five lines from a vocabulary of twelve, and generated long ones.
+In case a claim says the wrong thing, the tests also compare the package's answers with those of slow, plain checkers. They try every short effect, pair of steps and routine from a small vocabulary, and generated programs that are long or nested.

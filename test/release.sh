@@ -21,7 +21,7 @@ expect_example() {
   examples_left=$((examples_left - 1))
 }
 
-expect_example "stackeffects" \
+expect_example "Getting started" \
   "( number -- number ) reaches 2" \
   "( number -- number )" \
   "( number -- number )" \
