@@ -60,6 +60,7 @@ pub proof fn items_read_back<T: Owned + Copy + Equal>(inputs: [Item<T>], outputs
   if Effect.new(inputs, outputs) returns effect
       and effect.inputs() returns taken
       and effect.outputs() returns left {
+    // The listed items stand for the same slots as the given ones do.
     listing_is_exact(effect.slots, taken + left)
   }
 }

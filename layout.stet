@@ -27,8 +27,10 @@ fn check_types<T: Owned + Copy + Equal>(
   var layout = Layout<T>.start(lines.size, input_count)
   proof way_starts(lines)
   for at, handover in handovers {
-    // The handovers so far are obeyed, and no typing that suits the routine has been ruled out.
+    // The handovers so far are obeyed.
     invariant every done in handovers[..at] { layout.obeys(lines, done.from, done.to) }
+
+    // No typing that suits the routine has been ruled out.
     invariant every typing: Typing<T> {
       if typing.suits(lines) and typing.start_depth() >= input_count { layout.admits(typing) }
     }

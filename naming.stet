@@ -198,11 +198,13 @@ fn readable_names(given: [Text], count: Size) -> List<Text> {
 
   var names = List<Text>(), last_suffixes = Map<Text, Int>()
   for number in 0..count {
+    // Each name has one owner, so none is chosen twice.
     invariant every done, chosen in names { owners.get(chosen) == done }
     invariant every other, wanted in given {
       if is_printable(given, other) { owners.get(wanted) == other }
     }
 
+    // So far, each name that can be printed as it was given has been kept.
     invariant every done, chosen in names {
       if is_printable(given, done) { chosen == given[done] }
     }

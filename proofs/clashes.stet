@@ -193,6 +193,8 @@ proof fn output_clash_is_exact<T: Owned + Copy + Equal>(
     types = before.top(input_count) + found.top(slots.size - input_count)
     longer = draft.solver.extended(guess, types)
     extending_keeps(draft, guess, types, cells)
+
+    // The branch's inputs have the same types as the top of the draft's stack.
     prove longer.types_of(cells[..input_count]) == before.top(input_count)
     prove longer.types_of(draft.before[draft.before.size - input_count..])
       == before.top(input_count)

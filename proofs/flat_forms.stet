@@ -186,7 +186,6 @@ proof fn choice_has_ways<T: Owned + Copy + Equal>(
   prove every at, branch in branches { has_branch(lines, at, branch) } by {
     change = branch.effect.depth_change()
     way_starts(lines)
-    way_continues(lines, Visit { place: 0, change: 0 }, Visit { place: 3 * at + 1, change: 0 })
     way_continues(
       lines,
       Visit { place: 3 * at + 2, change: 0 },
@@ -274,7 +273,6 @@ proof fn choice_has_depths<T: Owned + Copy + Equal>(
 
   claim flat.input_count() == merged.input_count() and flat.depths.rise() == merged.depths.rise()
 
-  visits_are_places(lines)
   choice_has_lines(lines, names, branches)
   choice_has_ways(lines, names, branches)
   prove every visit: Visit {
