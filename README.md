@@ -200,7 +200,7 @@ Since the text has to read back, there are two exceptions.
 - **A depth can't pass 2^56.** That's checked at run time, and panics.
 
 ## What's proved and what's only tested
-It's proved that steps and routines are accepted just when they fit together, and that the inputs, outputs and greatest depth that you get are exact. It's also proved that composition is associative, that placeholder names don't affect equality, and that no index is out of range. Most of reading and printing text is only tested, and so are speed, releasing a caller's program, and which failure a routine with several faults gets.
+It's proved that steps are accepted just when they fit together, as is a routine with good labels and enough inputs, and that the inputs, outputs and greatest depth that you get are exact. It's also proved that composition is associative, that placeholder names don't affect equality, and that no index is out of range. Most of reading and printing text is only tested, and so are speed, releasing a caller's program, and which failure a routine with several faults gets.
 
 ### Proved
 An effect *allows* the stacks, before and after, that you get by choosing a type for each of its placeholders. Steps *fit* if some such choice lets them run. So an output such as the one in `-- '?a` counts as having whichever type is needed.
